@@ -1,0 +1,125 @@
+// How one envelope moves through the tangle.
+import ./guests { Household, Mailbox }
+import ./tangle { Chute, Tangle, longest_chute }
+
+pub data Invitation { household: Household, posted_at: i32 }
+
+// An envelope reaches the end of its chute at the time `due`. Once it has landed, that's when it
+// did.
+pub data Envelope {
+  invitation: Invitation,
+  chute: Chute,
+  due: Int,
+  has_looped: Bool = false,
+  landed_in: Mailbox? = none,
+}
+
+pub fn Envelope.new(invitation: Invitation, tangle: Tangle) -> Envelope {
+  claim result.is_in(tangle)
+
+  Envelope { invitation, chute: tangle.feed, due: invitation.posted_at + tangle.feed.ms }
+}
+
+pub fn Envelope.home(self) -> Mailbox { @invitation.household.home }
+
+pub fn Envelope.is_delivered(self) -> Bool { @landed_in == @home() }
+
+pub fn Envelope.is_in_flight(self, now: Int) -> Bool {
+  @invitation.posted_at <= now and @landed_in is none
+}
+
+// The envelope is somewhere in this tangle, and has time to land before its deadline.
+pub spec fn Envelope.is_in(self, tangle: Tangle) -> Bool {
+  0 <= @chute.to < tangle.stops.size
+    and @due + @stops_left(tangle) * longest_chute <= @invitation.deadline(tangle)
+}
+
+// This allows for passing every stop twice. It's generous, and only there to show that all land.
+pub spec fn Invitation.deadline(self, tangle: Tangle) -> Int {
+  @posted_at + (2 * tangle.stops.size + 1) * longest_chute
+}
+
+// No envelope passes more stops than this on the rest of its way.
+pub spec fn Envelope.stops_left(self, tangle: Tangle) -> Int {
+  if @landed_in is not none { return 0 }
+  tangle.stops.size - @chute.to + (if @has_looped { 0 } else { tangle.stops.size })
+}
+
+// The envelope just after it reaches the end of its chute, with the lever as it is at that instant.
+pub fn Envelope.past_stop(self, tangle: Tangle, is_held: Bool) -> Envelope {
+  proved require @is_in(tangle) and @landed_in is none
+  claim result.is_in(tangle) and result.invitation == @invitation
+  claim 0 <= result.stops_left(tangle) < @stops_left(tangle)
+  claim match tangle.stops[@chute.to] {
+    :gate(gate) => result.landed_in is none
+      and result.chute == (if gate.side(is_held) == :left { gate.left } else { gate.right })
+    :spring(spring) => result.landed_in is none
+      and result.chute == (if @has_looped { spring.down } else { spring.up })
+    :mailbox(mailbox) => result.landed_in == mailbox
+  }
+
+  match tangle.stops[@chute.to] {
+    :gate(gate) => @entering(gate.open_chute(is_held))
+    :spring(spring) if @has_looped => @entering(spring.down)
+    :spring(spring) => Envelope { ..@entering(spring.up), has_looped: true }
+    :mailbox(mailbox) => Envelope { ..self, landed_in: mailbox }
+  }
+}
+
+fn Envelope.entering(self, chute: Chute) -> Envelope {
+  Envelope { ..self, chute, due: @due + chute.ms }
+}
+
+// The envelope at the time `until`, if the lever stays as it is.
+pub fn Envelope.fallen(self, tangle: Tangle, is_held: Bool, until: Int) -> Envelope {
+  proved require @is_in(tangle)
+  claim result == after_falling(self, tangle, is_held, until)
+  claim terminates
+
+  var envelope = self
+  while envelope.landed_in is none and envelope.due <= until {
+    invariant envelope.is_in(tangle)
+    invariant after_falling(envelope, tangle, is_held, until)
+      == after_falling(self, tangle, is_held, until)
+    decreases envelope.stops_left(tangle)
+
+    envelope = envelope.past_stop(tangle, is_held)
+  }
+
+  envelope
+}
+
+// An envelope passes each stop when it's due, and none before.
+pub spec fn after_falling(
+  envelope: Envelope,
+  tangle: Tangle,
+  is_held: Bool,
+  until: Int,
+) -> Envelope {
+  require envelope.is_in(tangle)
+  claim result.is_in(tangle) and result.invitation == envelope.invitation
+  claim result.landed_in is not none or result.due > until
+  decreases envelope.stops_left(tangle)
+
+  if envelope.landed_in is not none or envelope.due > until { return envelope }
+  after_falling(envelope.past_stop(tangle, is_held), tangle, is_held, until)
+}
+
+// Cutting time into frames changes nothing, so the game is the same on a fast screen and a slow
+// one.
+pub proof fn frames_do_not_matter(
+  envelope: Envelope,
+  tangle: Tangle,
+  is_held: Bool,
+  frame: Int,
+  until: Int,
+) {
+  require envelope.is_in(tangle) and frame <= until
+  claim after_falling(after_falling(envelope, tangle, is_held, frame), tangle, is_held, until)
+    == after_falling(envelope, tangle, is_held, until)
+  decreases envelope.stops_left(tangle)
+
+  if envelope.landed_in is none and envelope.due <= frame {
+    frames_do_not_matter(envelope.past_stop(tangle, is_held), tangle, is_held, frame, until)
+  }
+}
