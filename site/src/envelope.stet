@@ -28,10 +28,16 @@ pub fn Envelope.is_in_flight(self, now: Int) -> Bool {
   @invitation.posted_at <= now and @landed_in is none
 }
 
-// The envelope is somewhere in this tangle, and has time to land before its deadline.
+// The envelope is somewhere in this tangle, and will land neither too early nor too late.
 pub spec fn Envelope.is_in(self, tangle: Tangle) -> Bool {
   0 <= @chute.to < tangle.stops.size
     and @due + @stops_left(tangle) * longest_chute <= @invitation.deadline(tangle)
+    and @due + tangle.least_fall(@chute.to) >= @invitation.earliest_landing(tangle)
+    and (@landed_in is none or tangle.stops[@chute.to] is :mailbox(_))
+}
+
+pub spec fn Invitation.earliest_landing(self, tangle: Tangle) -> Int {
+  @posted_at + tangle.feed.ms + tangle.least_fall(tangle.feed.to)
 }
 
 // This allows for passing every stop twice. It's generous, and only there to show that all land.

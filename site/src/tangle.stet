@@ -57,3 +57,40 @@ pub fn Tangle.checked(feed: Chute, take stops: List<Stop>) -> Tangle? {
 
   Tangle { feed, stops }
 }
+
+// No envelope gets from this stop to a mailbox in less time.
+pub spec fn Tangle.least_fall(self, index: Int) -> Int {
+  require 0 <= index < @stops.size
+  claim 0 <= result <= (@stops.size - index) * longest_chute
+  decreases @stops.size - index
+
+  match @stops[index] {
+    :gate(gate) =>
+      min(gate.left.ms + @least_fall(gate.left.to), gate.right.ms + @least_fall(gate.right.to))
+    :spring(spring) => min(spring.up.ms, spring.down.ms + @least_fall(spring.down.to))
+    :mailbox(_) => 0
+  }
+}
+
+// Every envelope is in flight for at least this long, whatever the lever does.
+pub fn Tangle.shortest_trip(self) -> Int {
+  claim result == @feed.ms + @least_fall(@feed.to)
+
+  @feed.ms + @shortest_from(@feed.to)
+}
+
+fn Tangle.shortest_from(self, index: Int) -> Int {
+  require 0 <= index < @stops.size
+  claim result == @least_fall(index)
+  claim terminates
+  decreases @stops.size - index
+
+  match @stops[index] {
+    :gate(gate) => min(
+      gate.left.ms + @shortest_from(gate.left.to),
+      gate.right.ms + @shortest_from(gate.right.to),
+    )
+    :spring(spring) => min(spring.up.ms, spring.down.ms + @shortest_from(spring.down.to))
+    :mailbox(_) => 0
+  }
+}

@@ -1,0 +1,75 @@
+// A cue says where the lever has to be at one instant. A batch's cues make up its perfect run.
+import ./envelope { Envelope, after_falling }
+import ./tangle { Tangle }
+
+pub data Cue { at: Int, is_held: Bool }
+
+// Two cues clash if they need a flip between them, and leave less than `flip_ms` to make it.
+pub fn Cue.clashes_with(self, other: Cue, flip_ms: Int) -> Bool {
+  claim result == (@is_held != other.is_held and -flip_ms < @at - other.at < flip_ms)
+
+  @is_held != other.is_held and (i128(@at) - other.at).abs() < flip_ms
+}
+
+// Where the cues put the lever for the envelope's next stop, or none if they leave a gate to
+// chance.
+fn cued_lever(envelope: Envelope, tangle: Tangle, cues: [Cue]) -> Bool? {
+  proved require envelope.is_in(tangle)
+
+  if tangle.stops[envelope.chute.to] is not :gate(_) { return false }
+  if cues.has(Cue { at: envelope.due, is_held: true }) { return true }
+  if cues.has(Cue { at: envelope.due, is_held: false }) { return false }
+  none
+}
+
+// The envelope has a cue at each gate that's ahead of it, and they lead it to its own mailbox.
+pub spec fn is_on_course(envelope: Envelope, tangle: Tangle, cues: [Cue]) -> Bool {
+  require envelope.is_in(tangle)
+  decreases envelope.stops_left(tangle)
+
+  if envelope.landed_in is some(mailbox) { return mailbox == envelope.invitation.household.home }
+  is_held = cued_lever(envelope, tangle, cues) else return false
+  is_on_course(envelope.past_stop(tangle, is_held), tangle, cues)
+}
+
+pub fn leads_home(start: Envelope, tangle: Tangle, cues: [Cue]) -> Bool {
+  proved require start.is_in(tangle)
+  claim result == is_on_course(start, tangle, cues)
+
+  var envelope = start
+  while envelope.landed_in is none {
+    invariant envelope.is_in(tangle)
+    invariant is_on_course(envelope, tangle, cues) == is_on_course(start, tangle, cues)
+
+    is_held = cued_lever(envelope, tangle, cues) else return false
+    envelope = envelope.past_stop(tangle, is_held)
+  }
+
+  envelope.is_delivered()
+}
+
+// A lever that stays put from just after `from` to `until` meets all the cues in that time.
+pub spec fn meets_cues(cues: [Cue], is_held: Bool, from: Int, until: Int) -> Bool {
+  every cue in cues {
+    if from < cue.at <= until { cue.is_held == is_held }
+  }
+}
+
+pub proof fn stays_on_course(
+  envelope: Envelope,
+  tangle: Tangle,
+  cues: [Cue],
+  is_held: Bool,
+  from: Int,
+  until: Int,
+) {
+  require envelope.is_in(tangle) and is_on_course(envelope, tangle, cues)
+  require envelope.landed_in is not none or envelope.due > from
+  require meets_cues(cues, is_held, from, until)
+  claim is_on_course(after_falling(envelope, tangle, is_held, until), tangle, cues)
+  decreases envelope.stops_left(tangle)
+
+  if envelope.landed_in is none and envelope.due <= until {
+    stays_on_course(envelope.past_stop(tangle, is_held), tangle, cues, is_held, from, until)
+  }
+}
