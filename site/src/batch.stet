@@ -23,6 +23,7 @@ pub type Batch {
     is_on_course(Envelope(invitation, @tangle), @tangle, @cues)
   }
   claim every cue in @cues { cue.at >= lead_in }
+  claim every invitation in @invitations { invitation.posted_at + @tangle.feed.ms >= lead_in }
   claim every cue in @cues {
     every other in @cues { not cue.clashes_with(other, @flip_ms) }
   }
@@ -72,6 +73,7 @@ pub fn Batch.checked(
 ) -> Batch? {
   is_fair = invitations.all(invitation => leads_home(Envelope(invitation, tangle), tangle, cues))
     and cues.all(cue => cue.at >= lead_in)
+    and invitations.all(invitation => invitation.posted_at + tangle.feed.ms >= lead_in)
     and cues.all(cue => cues.all(other => not cue.clashes_with(other, flip_ms)))
     and has_no_repeats(invitations)
     and keeps_quickening(invitations)

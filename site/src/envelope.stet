@@ -104,7 +104,8 @@ pub spec fn after_falling(
 ) -> Envelope {
   require envelope.is_in(tangle)
   claim result.is_in(tangle) and result.invitation == envelope.invitation
-  claim result.landed_in is not none or result.due > until
+  claim if envelope.landed_in is none { (result.landed_in is none) == (result.due > until) }
+  claim if envelope.landed_in is not none { result == envelope }
   decreases envelope.stops_left(tangle)
 
   if envelope.landed_in is not none or envelope.due > until { return envelope }

@@ -1,0 +1,146 @@
+// One batch being sorted: the clock, the lever and every envelope.
+import ./batch { Batch, fewest_in_flight }
+import ./cues { Cue, is_on_course, meets_cues, stays_on_course }
+import ./envelope { Envelope, after_falling }
+import ./guests { Mailbox }
+
+pub type Round {
+  pub readonly batch: Batch,
+  pub readonly envelopes: List<Envelope>,
+  pub readonly now: Int = 0,
+  pub readonly is_held: Bool = false,
+}
+  claim @now >= 0
+
+  // No invitation is ever lost or copied.
+  claim @envelopes.size == @batch.invitations.size
+  claim every index in 0..@envelopes.size {
+    @envelopes[index].invitation == @batch.invitations[index]
+  }
+
+  // No envelope waits at a stop, or lands ahead of the clock.
+  claim every envelope in @envelopes {
+    envelope.is_in(@batch.tangle) and (envelope.landed_in is none) == (envelope.due > @now)
+  }
+
+pub fn Round.new(take batch: Batch) -> Round {
+  claim result.is_perfect_so_far()
+
+  envelopes = batch.invitations.map(invitation => Envelope(invitation, batch.tangle))
+  Round { batch, envelopes }
+}
+
+pub spec fn Round.is_perfect_so_far(self) -> Bool {
+  every envelope in @envelopes { is_on_course(envelope, @batch.tangle, @batch.cues) }
+}
+
+// A flip doesn't turn back an envelope that has already reached its gate.
+pub fn Round.set_lever(edit self, is_held: Bool) {
+  claim identical(self, Round { ..old self, is_held })
+
+  @is_held = is_held
+}
+
+// Moves the clock on to `until`, with the lever where it is.
+pub fn Round.advance(edit self, until: Int) {
+  require until >= @now
+  claim @now == until and @is_held == old @is_held and identical(@batch, old @batch)
+  claim every index in 0..@envelopes.size {
+    @envelopes[index] == after_falling((old @envelopes)[index], @batch.tangle, @is_held, until)
+  }
+
+  // An envelope that has landed never turns up in a second mailbox.
+  claim every index in 0..@envelopes.size {
+    (old @envelopes)[index].landed_in is none or @envelopes[index] == (old @envelopes)[index]
+  }
+
+  // A player who meets every cue can do as they like in between.
+  claim if old @is_perfect_so_far() and meets_cues(@batch.cues, @is_held, old @now, until) {
+    @is_perfect_so_far()
+  }
+
+  prove every envelope in @envelopes {
+    if is_on_course(envelope, @batch.tangle, @batch.cues)
+        and meets_cues(@batch.cues, @is_held, @now, until) {
+      is_on_course(
+        after_falling(envelope, @batch.tangle, @is_held, until),
+        @batch.tangle,
+        @batch.cues,
+      )
+    }
+  } by {
+    stays_on_course(envelope, @batch.tangle, @batch.cues, @is_held, @now, until)
+  }
+
+  @envelopes = @envelopes.map(envelope => envelope.fallen(@batch.tangle, @is_held, until))
+  @now = until
+}
+
+// Moves the clock on to `until`, and works the lever as a perfect player would.
+pub fn Round.play_perfectly(edit self, until: Int) {
+  require until >= @now
+  claim @now == until
+  claim if old @is_perfect_so_far() { @is_perfect_so_far() }
+
+  while @next_cue() is some(cue) and cue.at <= until {
+    invariant @now <= until and (if old @is_perfect_so_far() { @is_perfect_so_far() })
+
+    @set_lever(cue.is_held)
+    @advance(cue.at)
+  }
+
+  @advance(until)
+
+  // A person wouldn't leave a flip until the last instant.
+  if @next_cue() is some(cue) and cue.at - until <= @batch.flip_ms / 2 { @set_lever(cue.is_held) }
+}
+
+fn Round.next_cue(self) -> Cue? {
+  @batch.cues.filter(cue => cue.at > @now).min_by(cue => cue.at)
+}
+
+pub fn Round.is_over(self) -> Bool { @envelopes.all(envelope => envelope.landed_in is not none) }
+
+pub fn Round.delivered_count(self) -> Int { @envelopes.count(envelope => envelope.is_delivered()) }
+
+pub fn Round.in_flight(self) -> List<Envelope> {
+  @envelopes.filter(envelope => envelope.is_in_flight(@now))
+}
+
+pub fn Round.post_in(self, mailbox: Mailbox) -> List<Envelope> {
+  @envelopes.filter(envelope => envelope.landed_in == mailbox)
+}
+
+pub proof fn a_perfect_run_delivers_everything(round: Round) {
+  require round.is_perfect_so_far() and round.is_over()
+  claim every envelope in round.envelopes {
+    envelope.landed_in == envelope.invitation.household.home
+  }
+}
+
+pub proof fn every_envelope_lands(round: Round) {
+  claim every envelope in round.envelopes {
+    if round.now >= envelope.invitation.deadline(round.batch.tangle) {
+      envelope.landed_in is not none
+    }
+  }
+}
+
+// While any invitation is still to be posted, three in a row are in flight.
+pub proof fn several_are_in_flight(round: Round, waiting: Int) {
+  require 0 <= waiting < round.envelopes.size
+  require round.envelopes[waiting].invitation.posted_at > round.now
+  claim any first in 0..=waiting - fewest_in_flight { are_in_flight_from(round, first) }
+  decreases waiting
+
+  if round.envelopes[waiting - 1].invitation.posted_at > round.now {
+    several_are_in_flight(round, waiting - 1)
+  } else {
+    prove are_in_flight_from(round, waiting - fewest_in_flight)
+  }
+}
+
+spec fn are_in_flight_from(round: Round, first: Int) -> Bool {
+  0 <= first <= round.envelopes.size - 3
+    and every index in first..first + 3 { round.envelopes[index].is_in_flight(round.now) }
+}
