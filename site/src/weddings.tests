@@ -1,0 +1,30 @@
+import ./routes
+
+test "every wedding has two loops, and gates that are mounted both ways" {
+  stops = each(Wedding.all).layout().tangle.stops
+  expect stops.count(stop => stop is :spring(_)) == 2
+  expect stops.any(stop => stop is :gate(one) and one.is_reversed)
+  expect stops.any(stop => stop is :gate(one) and not one.is_reversed)
+}
+
+test "no house has two mailboxes" {
+  houses = routes.houses(each(Wedding.all).layout().tangle)
+  expect Set.of(houses).size == houses.size
+}
+
+test "every chute is drawn from its stop to the one that it leads to" {
+  plan = each(Wedding.all).layout()
+  expect plan.places[plan.tangle.feed.to] == first_gate
+  for index, stop in plan.tangle.stops {
+    chutes = match stop {
+      :gate(one) => [one.left, one.right]
+      :spring(one) => [one.up, one.down]
+      :mailbox(_) => continue
+    }
+
+    for chute in chutes {
+      expect plan.curves[chute.id].at(0.0).svg() == plan.places[index].svg()
+      expect plan.curves[chute.id].at(1.0).svg() == plan.places[chute.to].svg()
+    }
+  }
+}
