@@ -5,6 +5,9 @@ import ./tangle { Tangle }
 
 pub const fewest_in_flight = 3
 
+// As in music, the gaps within a bar may be uneven, so long as each bar is quicker than the last.
+pub const gaps_in_bar = 4
+
 // Nothing is asked of the player before this time.
 pub const lead_in = 1000
 
@@ -28,7 +31,7 @@ pub type Batch {
     every other in @cues { not cue.clashes_with(other, @flip_ms) }
   }
   claim are_for_different_households(@invitations)
-  claim is_quickening(@invitations)
+  claim are_in_order(@invitations) and is_quickening(@invitations)
   claim is_busy(@invitations, @tangle)
 
 spec fn are_for_different_households(invitations: [Invitation]) -> Bool {
@@ -39,10 +42,18 @@ spec fn are_for_different_households(invitations: [Invitation]) -> Bool {
   }
 }
 
-// Each invitation follows the last more closely than that one followed the one before.
+spec fn are_in_order(invitations: [Invitation]) -> Bool {
+  every index in 1..invitations.size {
+    invitations[index - 1].posted_at < invitations[index].posted_at
+  }
+}
+
+// Each bar takes less time to post than the one before it. Bars are counted back from the end.
 spec fn is_quickening(invitations: [Invitation]) -> Bool {
-  every index in 2..invitations.size {
-    0 < gap_before(invitations, index) < gap_before(invitations, index - 1)
+  every index in 2 * gaps_in_bar..invitations.size {
+    if ends_bar(index, invitations.size) {
+      bar_ms(invitations, index) < bar_ms(invitations, index - gaps_in_bar)
+    }
   }
 }
 
@@ -58,10 +69,12 @@ pub spec fn is_busy(invitations: [Invitation], tangle: Tangle) -> Bool {
   }
 }
 
-fn gap_before(invitations: [Invitation], index: Int) -> Int {
-  require 0 < index < invitations.size
+pub fn ends_bar(index: Size, count: Size) -> Bool { (count - 1 - index) % gaps_in_bar == 0 }
 
-  Int(invitations[index].posted_at) - invitations[index - 1].posted_at
+pub fn bar_ms(invitations: [Invitation], end: Int) -> Int {
+  require gaps_in_bar <= end < invitations.size
+
+  Int(invitations[end].posted_at) - invitations[end - gaps_in_bar].posted_at
 }
 
 // Returns none if the proposal breaks any of a batch's claims.
@@ -95,12 +108,15 @@ fn has_no_repeats(invitations: [Invitation]) -> Bool {
 }
 
 fn keeps_quickening(invitations: [Invitation]) -> Bool {
-  claim result == is_quickening(invitations)
+  claim result == (are_in_order(invitations) and is_quickening(invitations))
 
-  for index in 2..invitations.size {
-    if not (0 < gap_before(invitations, index) < gap_before(invitations, index - 1)) {
-      return false
-    }
+  for index in 1..invitations.size {
+    if invitations[index - 1].posted_at >= invitations[index].posted_at { return false }
+  }
+
+  for index in 2 * gaps_in_bar..invitations.size {
+    if not ends_bar(index, invitations.size) { continue }
+    if bar_ms(invitations, index) >= bar_ms(invitations, index - gaps_in_bar) { return false }
   }
 
   true

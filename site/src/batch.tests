@@ -5,10 +5,16 @@ fn is_accepted(invitations: [Invitation], cues: [Cue], flip_ms: FlipTime = 500) 
   Batch.checked(small_tangle(), invitations, cues, flip_ms) is not none
 }
 
-// Adds an invitation for Heart House, with the cue that takes it there.
-fn is_accepted_with(household: Household, posted_at: i32) -> Bool {
-  cue = Cue { at: posted_at + 5000, is_held: false }
-  is_accepted(small_post + [Invitation { household, posted_at }], small_cues + [cue])
+// Adds invitations for Sun Terrace, with the cues that take them there.
+fn is_accepted_with(more: [(Household, i32)]) -> Bool {
+  var invitations = copy small_post, cues = copy small_cues
+  for (household, posted_at) in more {
+    invitations.push(Invitation { household, posted_at })
+    cues.push(Cue { at: posted_at + 5000, is_held: true })
+    cues.push(Cue { at: posted_at + 6000, is_held: true })
+  }
+
+  is_accepted(invitations, cues)
 }
 
 test "a batch is refused if a flip gets a millisecond too little" {
@@ -25,10 +31,16 @@ test "a batch is refused if a cue is wrong or missing" {
   expect not is_accepted(small_post, changed)
 }
 
-test "a batch is refused if it stops quickening, or invites a household twice" {
-  expect is_accepted_with(:costa, 999)
-  expect not is_accepted_with(:costa, 1000)
-  expect not is_accepted_with(:abara, 999)
+test "a batch doesn't quicken unless its last four gaps take less time than the four before" {
+  last = each(7999, 8000)
+  times = [-300, 0, 500, 2000, 3000, 4000, 5500, 6000, 7000, last]
+  invitations = times.map(time => Invitation { household: :abara, posted_at: i32(time) })
+  expect keeps_quickening(invitations) == (last == 7999)
+}
+
+test "a batch is refused if it invites a household twice" {
+  expect is_accepted_with([(:finch, 1000)])
+  expect not is_accepted_with([(:endo, 1000)])
 }
 
 test "a batch is refused if too few are in flight" {

@@ -8,7 +8,7 @@ pub data Cue { at: Int, is_held: Bool }
 pub fn Cue.clashes_with(self, other: Cue, flip_ms: Int) -> Bool {
   claim result == (@is_held != other.is_held and -flip_ms < @at - other.at < flip_ms)
 
-  @is_held != other.is_held and (i128(@at) - other.at).abs() < flip_ms
+  @is_held != other.is_held and (@at - other.at).abs() < flip_ms
 }
 
 // Where the cues put the lever for the envelope's next stop, or none if they leave a gate to

@@ -5,11 +5,11 @@ import ./layout { Layout, Sketch, first_gate }
 
 // The time between invitations shrinks from about `first_gap` to about `last_gap`.
 pub table Wedding | title: Str          | speed: F64 | flip_ms: FlipTime | first_gap: Int | last_gap: Int {
-  elopement       | "The Elopement"     | 110.0      | 800               | 3600           | 2400
-  village         | "The Village Hall"  | 122.0      | 700               | 3300           | 2100
-  garden          | "The Garden Party"  | 134.0      | 600               | 3000           | 1800
-  castle          | "The Castle"        | 146.0      | 500               | 2700           | 1550
-  royal           | "The Royal Wedding" | 160.0      | 400               | 2300           | 1200
+  elopement       | "The Elopement"     | 110.0      | 800               | 3600           | 2200
+  village         | "The Village Hall"  | 122.0      | 650               | 3300           | 2000
+  garden          | "The Garden Party"  | 134.0      | 550               | 3100           | 1900
+  castle          | "The Castle"        | 146.0      | 450               | 2800           | 1700
+  royal           | "The Royal Wedding" | 160.0      | 400               | 2500           | 1450
 }
 
 const layouts: List<Layout> = Wedding.all.map(wedding => Layout(sketch_of(wedding), wedding.speed))

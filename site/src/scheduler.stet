@@ -1,0 +1,122 @@
+// Searches for an order and a timing of the invitations in which no two cues clash. Nothing here
+// has to be trusted, since `Batch.checked` has the last word.
+import random { Rng }
+import ./batch { Batch, bar_ms, ends_bar, gaps_in_bar }
+import ./cues { Cue }
+import ./envelope { Envelope, Invitation }
+import ./guests { Household, Mailbox }
+import ./routes
+import ./tangle { Tangle }
+import ./weddings { Wedding }
+
+// Each wedding has few enough shuffles that a test can schedule every one.
+pub const shuffle_count = 100
+pub type Shuffle = Int where 0 <= it < shuffle_count
+
+const first_arrival = 1500
+
+// A gap may stray from the wedding's even pace by this many steps, each of this many milliseconds.
+const most_gap_steps = 24
+const gap_step = 35
+
+// A search that starts badly can take very long, so it's quicker to give up and start afresh.
+const placings_per_attempt = 150
+const most_attempts = 500
+
+pub fn schedule(wedding: Wedding, shuffle: Shuffle) -> Batch {
+  tangle = wedding.layout().tangle
+  households = routes.houses(tangle).flat_map(house => house.households())
+  var rng = random.stream(shuffle, Int(wedding))
+  for _ in 0..most_attempts {
+    var search = Search { wedding, count: households.size }
+    if not search.place_all(households, edit rng) { continue }
+    if Batch.checked(tangle, search.invitations, search.cues, wedding.flip_ms) is some(batch) {
+      return batch
+    }
+  }
+
+  panic("a test schedules every shuffle of every wedding")
+}
+
+type Search {
+  wedding: Wedding,
+  count: Int,
+  invitations: List<Invitation> = [],
+  cues: List<Cue> = [],
+  placings: Int = 0,
+}
+
+// Tries each house as the next, and backs up at a dead end. No house comes twice in a row.
+fn Search.place_all(edit self, take waiting: List<Household>, edit rng: Rng) -> Bool {
+  if waiting.is_empty() { return true }
+  rng.shuffle(edit waiting)
+
+  var tried = Set<Mailbox>()
+  if @invitations.last() is some(last) { tried.add(last.household.home) }
+  for household in waiting {
+    if tried.has(household.home) or @placings == placings_per_attempt { continue }
+    tried.add(household.home)
+
+    cue_count = @cues.size
+    if not @place(household) { continue }
+    if @place_all(waiting.filter(other => other != household), edit rng) { return true }
+    _ = @invitations.pop()
+    @cues.truncate(cue_count)
+  }
+
+  false
+}
+
+// Posts the household's invitation at the best time that's free, or returns false if none is.
+fn Search.place(edit self, household: Household) -> Bool {
+  route = cues_for(Invitation { household, posted_at: 0 }, @wedding.layout().tangle)
+  for time in @times_to_try() {
+    if not route.all(cue => @has_room_for(delayed(cue, time))) { continue }
+
+    @invitations.push(Invitation { household, posted_at: i32(time) })
+    @cues.append(route.map(cue => delayed(cue, time)))
+    @placings += 1
+    return true
+  }
+
+  false
+}
+
+fn delayed(cue: Cue, ms: Int) -> Cue { Cue { ..cue, at: cue.at + ms } }
+
+// A clash is likeliest with the latest cues, so this looks from the end.
+fn Search.has_room_for(self, cue: Cue) -> Bool {
+  @cues.last_where(other => cue.clashes_with(other, @wedding.flip_ms)) is none
+}
+
+// The times at which the batch would go on quickening, with those nearest its even pace first.
+fn Search.times_to_try(self) -> List<Int> {
+  last = @invitations.last() else return [first_arrival - @wedding.layout().tangle.feed.ms]
+  placed = @invitations.size
+  even_gap =
+    @wedding.first_gap - (@wedding.first_gap - @wedding.last_gap) * (placed - 1) / (@count - 2)
+  even_time = last.posted_at + even_gap
+
+  var times = List<Int>()
+  for steps in -most_gap_steps..=most_gap_steps { times.push(even_time + steps * gap_step) }
+
+  times.filter(time => @would_quicken(time)).sorted_by(time => (time - even_time).abs())
+}
+
+fn Search.would_quicken(self, time: Int) -> Bool {
+  index = @invitations.size
+  if index < 2 * gaps_in_bar or not ends_bar(index, @count) { return true }
+  bar_start = index - gaps_in_bar
+  time - @invitations[bar_start].posted_at < bar_ms(@invitations, bar_start)
+}
+
+// What the lever has to do for this invitation to go straight home.
+fn cues_for(invitation: Invitation, tangle: Tangle) -> List<Cue> {
+  var envelope = Envelope(invitation, tangle), needed = List<Cue>()
+  while routes.wants_held(envelope, tangle) is some(is_held) {
+    needed.push(Cue { at: envelope.due, is_held })
+    envelope = envelope.past_stop(tangle, is_held)
+  }
+
+  needed
+}

@@ -1,0 +1,48 @@
+import ./round { Round }
+
+// The flips of a player who aims for the middle of the time that each one is allowed.
+fn middle_flips(batch: Batch) -> List<Int> {
+  var flips = List<Int>(), last = Cue { at: 0, is_held: false }
+  for cue in batch.cues.sorted_by(cue => cue.at) {
+    if cue.is_held != last.is_held { flips.push((last.at + cue.at) / 2) }
+    last = cue
+  }
+
+  flips
+}
+
+test "every shuffle can be won by a person who is nearly a fifth of a second out on every flip" {
+  set_time_limit(120s)
+  wedding = each(Wedding.all)
+  var rng = random.new(1)
+  for shuffle in 0..shuffle_count {
+    var round = Round(schedule(wedding, shuffle))
+    flips = middle_flips(round.batch)
+    for index, flip in flips {
+      expect index == 0 or flip - flips[index - 1] >= wedding.flip_ms
+      round.advance(flip + (if rng.chance(0.5) { 199 } else { -199 }))
+      round.set_lever(not round.is_held)
+    }
+
+    round.advance(round.now + 20_000)
+    expect round.delivered_count() == [12, 16, 20, 24, 24][Int(wedding)]
+  }
+}
+
+test "a player who flips at random always has three in flight, and sees them all land" {
+  set_time_limit(120s)
+  wedding = each(Wedding.all)
+  shuffle = each(0..4)
+  var rng = random.new(shuffle), round = Round(schedule(wedding, shuffle))
+  last_posted = round.batch.invitations[round.envelopes.size - 1].posted_at
+  while not round.is_over() {
+    expect round.now > last_posted or round.in_flight().size >= 3
+    expect round.now < last_posted + 35_000
+    round.set_lever(rng.chance(0.5))
+    round.advance(round.now + rng.below(600))
+  }
+}
+
+test "shuffles differ" {
+  expect schedule(:elopement, 0).invitations != schedule(:elopement, 1).invitations
+}
