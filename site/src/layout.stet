@@ -91,14 +91,11 @@ fn Builder.add_stop(edit self, sketch: Sketch) -> Int {
   // This holds the stop's place in the list, ahead of those that it leads to.
   @stops.push(:mailbox(:goose))
   stop: Stop = match sketch {
-    :gate(_, is_reversed, left, right) => :gate(Gate {
-      left: @add_branch(here, Point(-62, 52), left),
-      right: @add_branch(here, Point(62, 52), right),
-      is_reversed,
-    })
+    :gate(_, is_reversed, left, right) =>
+      :gate(Gate { left: @add_branch(here, left), right: @add_branch(here, right), is_reversed })
     :spring(side) => :spring(Spring {
       up: @add_chute(0, loop_corners(side)),
-      down: @add_branch(here, Point(0, 40), below_spring(side)),
+      down: @add_branch(here, below_spring(side)),
     })
     :mailbox(mailbox, _) => :mailbox(mailbox)
   }
@@ -107,10 +104,13 @@ fn Builder.add_stop(edit self, sketch: Sketch) -> Int {
   index
 }
 
-// A branch sets off along `heading`, and comes into the next stop from above.
-fn Builder.add_branch(edit self, from: Point, heading: Point, below: Sketch) -> Chute {
+// A branch sets off at a slant, and comes into the next stop from above.
+fn Builder.add_branch(edit self, from: Point, below: Sketch) -> Chute {
   to = @add_stop(below)
-  @add_chute(to, [from, from + heading, below.place() - Point(0, 62), below.place()])
+  end = below.place()
+  bend = min((end.y - from.y) * 0.45, 60.0)
+  slant = Point(((end.x - from.x) * 0.9).clamp(-62.0, 62.0), bend * 0.8)
+  @add_chute(to, [from, from + slant, end - Point(0, bend), end])
 }
 
 fn Builder.add_chute(edit self, to: Int, corners: [Point]) -> Chute {

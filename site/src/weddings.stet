@@ -37,9 +37,9 @@ fn sketch_of(wedding: Wedding) -> Sketch {
 }
 
 fn elopement() -> Sketch {
-  middle = reversed(Point(450, 545), :mailbox(:sun, 380), :mailbox(:leaf, 540))
-  west = gate(Point(205, 405), :spring(:left), :mailbox(:heart, 220))
-  east = gate(Point(555, 405), middle, :spring(:right))
+  middle = reversed(Point(450, 545), :mailbox(:sun, 380), :mailbox(:leaf, 525))
+  west = gate(Point(175, 405), :spring(:left), :mailbox(:heart, 235))
+  east = gate(Point(585, 405), middle, :spring(:right))
   gate(first_gate, west, east)
 }
 
@@ -52,7 +52,7 @@ fn village() -> Sketch {
 }
 
 fn garden() -> Sketch {
-  low = gate(Point(290, 590), :mailbox(:heart, 160), :mailbox(:leaf, 380))
+  low = gate(Point(245, 575), :mailbox(:heart, 160), :mailbox(:leaf, 380))
   inner_west = reversed(Point(330, 475), low, :mailbox(:anchor, 490))
   inner_east = gate(Point(510, 515), :mailbox(:sun, 270), :mailbox(:moon, 600))
   west = gate(Point(170, 350), :spring(:left), inner_west)
@@ -61,8 +61,8 @@ fn garden() -> Sketch {
 }
 
 fn castle() -> Sketch {
-  low_west = reversed(Point(212, 588), :mailbox(:heart, 143), :mailbox(:sun, 238))
-  low_east = gate(Point(548, 588), :mailbox(:moon, 522), :mailbox(:star, 617))
+  low_west = reversed(Point(190, 588), :mailbox(:heart, 143), :mailbox(:sun, 238))
+  low_east = gate(Point(570, 588), :mailbox(:moon, 522), :mailbox(:star, 617))
   inner_west = gate(Point(290, 470), low_west, :mailbox(:anchor, 427))
   inner_east = reversed(Point(470, 470), :mailbox(:leaf, 333), low_east)
   west = reversed(Point(160, 350), :spring(:left), inner_west)
@@ -71,8 +71,8 @@ fn castle() -> Sketch {
 }
 
 fn royal() -> Sketch {
-  low_west = gate(Point(205, 600), :mailbox(:heart, 143), :mailbox(:sun, 238))
-  low_east = reversed(Point(555, 600), :mailbox(:moon, 522), :mailbox(:star, 617))
+  low_west = gate(Point(190, 600), :mailbox(:heart, 143), :mailbox(:sun, 238))
+  low_east = reversed(Point(570, 600), :mailbox(:moon, 522), :mailbox(:star, 617))
   inner_west = reversed(Point(270, 485), low_west, :mailbox(:anchor, 427))
   inner_east = gate(Point(490, 485), :mailbox(:leaf, 333), low_east)
   west = gate(Point(170, 335), :spring(:left), inner_east)

@@ -1,0 +1,36 @@
+// The whole picture of the post room.
+import ./layout { Layout, height, slot, width }
+import ./machine { Chutes, Junctions }
+import ./mailboxes { MailboxFront }
+
+pub view Board(plan: Layout, is_held: Bool) {
+  <svg class="board" viewBox="0 0 {width} {height}" role="img" aria-label="The mail chutes">
+    <Room/>
+    <Chutes plan={plan} is_held={is_held}/>
+    <Junctions plan={plan} is_held={is_held}/>
+    <PostBox/>
+    for index, stop in plan.tangle.stops key index {
+      if stop is :mailbox(mailbox) {
+        <MailboxFront mailbox={mailbox} at={plan.places[index]}/>
+      }
+    }
+  </svg>
+}
+
+view Room() {
+  <defs>
+    <pattern id="wallpaper" width="40" height="56" patternUnits="userSpaceOnUse">
+      <path class="trellis" d="M20 0L40 28L20 56L0 28Z"/>
+    </pattern>
+  </defs>
+  <rect class="wall" width={width} height={height}/>
+  <rect fill="url(#wallpaper)" width={width} height={height}/>
+  <rect class="shelf" y={height - 30.0} width={width} height="30"/>
+}
+
+view PostBox() {
+  <g class="post-box" transform="translate({slot.svg()})">
+    <rect x="-50" y="-32" width="92" height="66" rx="12"/>
+    <text x="-4" y="22">"TO POST"</text>
+  </g>
+}

@@ -1,0 +1,26 @@
+// The row of mailboxes at the foot of the machine.
+import ./animals { Goat, Goose }
+import ./curve { Point }
+import ./emblems { Seal }
+import ./guests { Mailbox }
+
+pub view MailboxFront(mailbox: Mailbox, at: Point) {
+  <g class="mailbox" data-mailbox={mailbox.name} transform="translate({at.svg()})">
+    if mailbox.is_house() { <House house={mailbox}/> } else { <Hutch animal={mailbox}/> }
+    <text class="title" y="88">{mailbox.title}</text>
+  </g>
+}
+
+view House(house: Mailbox) {
+  <path class="walls" d="M-37 4L0 -16L37 4V68H-37Z"/>
+  <path class="roof" d="M-40 5L0 -17L40 5" stroke={house.color}/>
+  <Seal house={house} radius={20.0} y={22.0}/>
+}
+
+view Hutch(animal: Mailbox) {
+  <path class="hutch" d="M-33 68V4Q-33 -18 0 -18Q33 -18 33 4V68Z"/>
+  <g transform="translate(0 50)">
+    if animal == :goose { <Goose/> } else { <Goat/> }
+  </g>
+  <rect class="door" x="-33" y="46" width="66" height="22"/>
+}
