@@ -1,7 +1,38 @@
 // A game in which one lever flips every gate in a tangle of mail chutes.
 import ./board { Board }
-import ./weddings { Wedding }
+import ./desk { Desk }
+import ./game
+import ./lever { Holdable, Lever }
 
 view Page() {
-  <main><Board plan={Wedding.elopement.layout()} is_held={false}/></main>
+  <main class="dark" on.keydown={press_key(event)} on.keyup={release_key(event)}>
+    <header>
+      <h1>"One Lever, " <em>"Every Chute"</em></h1>
+    </header>
+    <Holdable class="stage" class.running={game.is_running}>
+      <Board key={game.wedding} plan={game.wedding.layout()}/>
+      if game.phase == :paused { <p class="banner">"Paused"</p> }
+      if game.phase == :resuming { <p class="banner">"Ready in {game.countdown}"</p> }
+    </Holdable>
+    <Desk/>
+    <Lever/>
+  </main>
+}
+
+// Space is always the lever, so that it never presses whichever button was clicked last.
+fn press_key(event: KeyEvent) {
+  match event.key {
+    " " => {
+      event.prevent_default()
+      game.take_hold(:key(event.key), event.time_stamp)
+    }
+    "Enter" if event.repeat => event.prevent_default()
+    "Escape" => game.pause()
+    else => return
+  }
+}
+
+fn release_key(event: KeyEvent) {
+  if event.key == " " { event.prevent_default() }
+  game.let_go(:key(event.key), event.time_stamp)
 }

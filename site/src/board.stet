@@ -1,13 +1,16 @@
 // The whole picture of the post room.
+import ./game
 import ./layout { Layout, height, slot, width }
 import ./machine { Chutes, Junctions }
 import ./mailboxes { MailboxFront }
+import ./post { Post }
 
-pub view Board(plan: Layout, is_held: Bool) {
+pub view Board(plan: Layout) {
   <svg class="board" viewBox="0 0 {width} {height}" role="img" aria-label="The mail chutes">
     <Room/>
-    <Chutes plan={plan} is_held={is_held}/>
-    <Junctions plan={plan} is_held={is_held}/>
+    <Chutes plan={plan} is_held={game.is_held}/>
+    <Junctions plan={plan} is_held={game.is_held}/>
+    <Post plan={plan}/>
     <PostBox/>
     for index, stop in plan.tangle.stops key index {
       if stop is :mailbox(mailbox) {
@@ -31,6 +34,7 @@ view Room() {
 view PostBox() {
   <g class="post-box" transform="translate({slot.svg()})">
     <rect x="-50" y="-32" width="92" height="66" rx="12"/>
+    <text class="waiting" x="-4" y="4">"{game.current.unposted_count()}"</text>
     <text x="-4" y="22">"TO POST"</text>
   </g>
 }

@@ -2,6 +2,7 @@
 import ./animals { Goat, Goose }
 import ./curve { Point }
 import ./emblems { Seal }
+import ./game
 import ./guests { Mailbox }
 
 pub view MailboxFront(mailbox: Mailbox, at: Point) {
@@ -11,10 +12,24 @@ pub view MailboxFront(mailbox: Mailbox, at: Point) {
   </g>
 }
 
+// A window lights up for each household that has its invitation.
 view House(house: Mailbox) {
+  live delivered = game.current.post_in(house).count(envelope => envelope.is_delivered())
+
   <path class="walls" d="M-37 4L0 -16L37 4V68H-37Z"/>
   <path class="roof" d="M-40 5L0 -17L40 5" stroke={house.color}/>
   <Seal house={house} radius={20.0} y={22.0}/>
+  for index in 0..house.households().size {
+    <rect
+      class="window"
+      class.lit={index < @delivered}
+      x={-30 + 16 * Int(index)}
+      y="48"
+      width="12"
+      height="15"
+      rx="2"
+    />
+  }
 }
 
 view Hutch(animal: Mailbox) {

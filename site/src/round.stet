@@ -103,6 +103,14 @@ pub fn Round.is_over(self) -> Bool { @envelopes.all(envelope => envelope.landed_
 
 pub fn Round.delivered_count(self) -> Int { @envelopes.count(envelope => envelope.is_delivered()) }
 
+pub fn Round.astray_count(self) -> Int {
+  @envelopes.count(envelope => envelope.landed_in is not none and not envelope.is_delivered())
+}
+
+pub fn Round.unposted_count(self) -> Int {
+  @envelopes.count(envelope => envelope.invitation.posted_at > @now)
+}
+
 pub fn Round.in_flight(self) -> List<Envelope> {
   @envelopes.filter(envelope => envelope.is_in_flight(@now))
 }

@@ -1,0 +1,66 @@
+/* The board is as large as the window's height allows. It's 0.927 times as wide as it's high. */
+main {
+  display: grid;
+  grid-template:
+    "title stage desk" auto
+    "weddings stage desk" auto
+    "help stage lever" 1fr
+    / minmax(14.5rem, 17rem) minmax(0, calc((100dvh - 2rem) * 0.927)) minmax(14.5rem, 17rem);
+  justify-content: center;
+  align-items: start;
+  gap: 1rem 1.25rem;
+  padding: 1rem;
+}
+
+header { grid-area: title; }
+h1 { margin: 0; font: 2.4rem/1.05 var(--font-heading); }
+h1 em { display: inline-block; color: var(--brass); }
+
+.stage {
+  grid-area: stage;
+  position: relative;
+  overflow: hidden;
+  border-radius: 14px;
+  box-shadow: 0 0 0 2px var(--brass-dark), 0 12px 40px #0008;
+  cursor: pointer;
+  user-select: none;
+  -webkit-user-select: none;
+  -webkit-tap-highlight-color: transparent;
+}
+
+.stage.running { touch-action: none; }
+
+/* This sits in the one corner that has no chute. */
+.banner {
+  position: absolute;
+  top: 14%;
+  left: 23%;
+  translate: -50% -50%;
+  margin: 0;
+  padding: 0.2em 0.9em;
+  border-radius: 2em;
+  background: var(--brass);
+  color: var(--night);
+  font: italic clamp(0.85rem, 2.8vmin, 1.5rem) var(--font-heading);
+  white-space: nowrap;
+}
+
+@media (max-width: 1099px) {
+  main {
+    grid-template:
+      "stage title" "stage weddings" "stage desk" "stage lever" "stage help" 1fr
+      / minmax(0, calc((100dvh - 1rem) * 0.927)) 22rem;
+    gap: 0.5rem 1rem;
+    padding: 0.5rem;
+  }
+
+  h1 { font-size: 1.5rem; text-align: center; }
+}
+
+@media (max-width: 1099px) and (orientation: portrait) {
+  main {
+    grid-template:
+      "title" "weddings" "stage" "desk" "lever" "help"
+      / minmax(0, max(24rem, (100svh - 21rem) * 0.927));
+  }
+}

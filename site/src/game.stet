@@ -1,0 +1,94 @@
+// The state of play, and everything that the player can do to it.
+import ./round { Round }
+import ./scheduler { schedule, shuffle_count }
+import ./stopwatch { Stopwatch }
+import ./weddings { Wedding }
+
+pub type Phase = ready | sorting | paused | resuming | finished
+
+// The lever is held for as long as any key or pointer has a grip on it.
+pub type Grip = key(Text) | pointer(Int)
+
+pub var wedding = Wedding.elopement
+pub var current = new_round(Wedding.elopement)
+pub var phase = Phase.ready
+pub var countdown = 0
+var watch = Stopwatch {}
+var grips = Set<Grip>()
+
+pub live is_held = @current.is_held
+pub live is_running = @phase is :sorting | :resuming
+
+fn new_round(chosen: Wedding) -> Round { Round(schedule(chosen, Random.below(shuffle_count))) }
+
+// Loads a fresh batch, which waits for `start`.
+pub fn choose(chosen: Wedding) {
+  @wedding = chosen
+  @current = new_round(chosen)
+  @watch = Stopwatch {}
+  @phase = :ready
+  follow_grips()
+}
+
+pub fn start() { @phase = :sorting }
+
+pub fn pause() {
+  if not @is_running or @current.is_over() { return }
+  @phase = :paused
+  @watch.stop()
+}
+
+pub fn resume() { @phase = :resuming }
+
+pub fn take_hold(grip: Grip, stamp: F64) {
+  catch_up(stamp)
+  @grips.add(grip)
+  follow_grips()
+}
+
+pub fn let_go(grip: Grip, stamp: F64) {
+  catch_up(stamp)
+  @grips.swap_remove(grip)
+  follow_grips()
+}
+
+fn follow_grips() { @current.set_lever(not @grips.is_empty()) }
+
+// This runs before each flip as well as for each frame, so that a flip between two frames comes too
+// late for an envelope that arrived just before it.
+fn catch_up(stamp: F64) {
+  if @phase != :sorting { return }
+  @current.advance(@watch.run_to(stamp))
+}
+
+task sort {
+  run while @phase == :sorting
+
+  while not @current.is_over() { catch_up(await Window.next_frame()) }
+
+  // Let the last landing be seen.
+  await sleep(1s)
+  @phase = :finished
+}
+
+// After a pause, the player needs a moment to get a hand back on the lever.
+task count_in {
+  run while @phase == :resuming
+
+  for count in reverse 1..=3 {
+    @countdown = count
+    await sleep(600ms)
+  }
+
+  @phase = :sorting
+}
+
+// A key that's let go in another window is never reported.
+task pause_when_away {
+  loop {
+    await Window.wait_for(["blur", "visibilitychange"])
+    pause()
+    @grips = Set<Grip>()
+    follow_grips()
+  }
+}

@@ -1,0 +1,58 @@
+import test_tabs { css }
+import ./playing { is_held, open_game }
+
+with test_tabs
+
+test "holding Space throws every gate, the reversed one the other way, and presses no button" {
+  tab = open_game()
+  as_released = css(".gate[data-side=left]:not(.reversed), .gate.reversed[data-side=right]")
+  expect tab.count(as_released) == 4 and tab.count(css(".pipe.shut[data-to='5']")) == 1
+  tab.key_down("space")
+  tab.key_repeat("space")
+  expect tab.count(as_released) == 0 and tab.count(css(".pipe.shut[data-to='1']")) == 1
+  expect tab.is_visible("Held") and tab.count(css(".pipe.shut")) == 4
+  tab.key_up("space")
+  expect tab.count(as_released) == 4 and tab.is_visible("Released")
+  expect tab.is_visible("Start sorting")
+}
+
+test "the lever stays held until both the key and the mouse let go" {
+  tab = open_game()
+  tab.key_down("space")
+  tab.hover("Lever")
+  tab.pointer_down()
+  tab.key_up("space")
+  expect is_held(tab)
+  tab.pointer_up()
+  expect not is_held(tab)
+}
+
+test "a press on the chutes that's let go somewhere else doesn't stick" {
+  tab = open_game()
+  tab.point_at(css(".board"), 300.0, 300.0)
+  tab.pointer_down()
+  tab.point_at(css(".board"), -150.0, 20.0)
+  expect is_held(tab)
+  tab.pointer_up()
+  expect not is_held(tab)
+}
+
+test "a second finger keeps the lever held, and an interrupted touch lets it go" {
+  tab = open_game()
+  tab.click("Start sorting")
+  tab.finger_down(css(".board"), 300.0, 300.0)
+  tab.finger_down(css(".board"), 400.0, 400.0, finger: 2)
+  tab.finger_up()
+  expect is_held(tab)
+  tab.cancel_touch()
+  expect not is_held(tab)
+}
+
+test "Enter holds the lever while that has the focus" {
+  tab = open_game()
+  tab.focus("Lever")
+  tab.key_down("enter")
+  expect is_held(tab)
+  tab.key_up("enter")
+  expect not is_held(tab)
+}

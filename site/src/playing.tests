@@ -1,0 +1,30 @@
+// Helpers for the page tests. They know only what the page shows.
+import test_tabs { BrowserTab, css, open_tab }
+import ./curve { Point }
+
+pub fn open_game() -> BrowserTab {
+  tab = open_tab("/")
+  tab.set_frame_rate(10)
+  tab
+}
+
+pub fn is_held(tab: BrowserTab) -> Bool { tab.attribute("Lever", "aria-pressed") == "true" }
+
+// The numbers that are delivered, astray and still to go.
+pub fn tally(tab: BrowserTab) -> List<Text> { tab.texts(css(".tally dd")) }
+
+// The surnames on the envelopes in flight, with the oldest first.
+pub fn in_flight(tab: BrowserTab) -> List<Text> { tab.texts(css(".letter text")).reversed() }
+
+pub fn letter(surname: Str) -> Text { ".letter[data-for={surname.lower_ascii()}]" }
+
+pub fn place_of(tab: BrowserTab, selector: Str) -> Point {
+  transform = tab.attribute(css(selector), "transform") else panic("it has no transform")
+  numbers = transform
+    .replace("translate(", "")
+    .replace(")", "")
+    .split(' ')
+    .list()
+    .filter_map(word => word.to_float())
+  Point(numbers[0], numbers[1])
+}
