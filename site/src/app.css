@@ -5,11 +5,14 @@ main {
     "title stage desk" auto
     "weddings stage desk" auto
     "help stage lever" 1fr
-    / minmax(14.5rem, 17rem) minmax(0, calc((100dvh - 2rem) * 0.927)) minmax(14.5rem, 17rem);
+    / clamp(15rem, 19vw, 20rem) minmax(0, calc((100dvh - 2rem) * 0.927)) clamp(15rem, 19vw, 20rem);
   justify-content: center;
   align-items: start;
   gap: 1rem 1.25rem;
+  min-height: 100dvh;
   padding: 1rem;
+  background: none;
+  color: var(--paper);
 }
 
 header { grid-area: title; }

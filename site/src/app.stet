@@ -2,6 +2,7 @@
 import ./board { Board }
 import ./desk { Desk }
 import ./game
+import ./help { Help }
 import ./lever { Holdable, Lever }
 
 view Page() {
@@ -16,6 +17,7 @@ view Page() {
     </Holdable>
     <Desk/>
     <Lever/>
+    <Help/>
   </main>
 }
 

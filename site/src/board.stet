@@ -1,5 +1,6 @@
 // The whole picture of the post room.
 import ./game
+import ./hints { Hints }
 import ./layout { Layout, height, slot, width }
 import ./machine { Chutes, Junctions }
 import ./mailboxes { MailboxFront }
@@ -11,6 +12,7 @@ pub view Board(plan: Layout) {
     <Chutes plan={plan} is_held={game.is_held}/>
     <Junctions plan={plan} is_held={game.is_held}/>
     <Post plan={plan}/>
+    <Hints plan={plan}/>
     <PostBox/>
     for index, stop in plan.tangle.stops key index {
       if stop is :mailbox(mailbox) {

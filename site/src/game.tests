@@ -58,3 +58,15 @@ test "leaving the tab pauses the game and lets go of the lever" {
   tab.show()
   expect tab.is_visible("Paused") and not playing.is_held(tab)
 }
+
+test "a flip between two frames counts from its own instant" {
+  (delay, goes_right) = each((1490ms, true), (1510ms, false))
+  tab = open_game()
+  wait(150ms)
+  tab.click("Start sorting")
+  tab.press("space")  // This starts the clock at once, and out of step with the frames.
+  wait(delay)
+  tab.key_down("space")
+  wait(1s)
+  expect (place_of(tab, letter(in_flight(tab)[0])).x > 380.0) == goes_right
+}

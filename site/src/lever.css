@@ -20,6 +20,7 @@
 .lever[aria-pressed="true"] { border-color: var(--brass); background: #1e4d50; }
 .lever svg { flex: none; width: 11rem; height: auto; }
 .words { display: grid; gap: 0.2rem; font-size: 0.85rem; text-align: center; }
+.words kbd { background: var(--paper); color: var(--ink); }
 .words strong { color: var(--brass); font: 1.5rem var(--font-heading); }
 
 .scale { fill: none; stroke: var(--brass-dark); stroke-width: 8; stroke-dasharray: 2 10.4; }

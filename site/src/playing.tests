@@ -1,5 +1,5 @@
 // Helpers for the page tests. They know only what the page shows.
-import test_tabs { BrowserTab, css, open_tab }
+import test_tabs { BrowserTab, css, open_tab, wait }
 import ./curve { Point }
 
 pub fn open_game() -> BrowserTab {
@@ -27,4 +27,17 @@ pub fn place_of(tab: BrowserTab, selector: Str) -> Point {
     .list()
     .filter_map(word => word.to_float())
   Point(numbers[0], numbers[1])
+}
+
+pub fn set_lever(tab: BrowserTab, wants_held: Bool) {
+  if wants_held == is_held(tab) { return }
+  if wants_held { tab.key_down("space") } else { tab.key_up("space") }
+}
+
+// Plays as someone who glances at the hints five times a second.
+pub fn follow_hints(tab: BrowserTab, until: fn() -> Bool) {
+  while not until() {
+    if tab.texts(css(".hint.next")) is [advice] { set_lever(tab, advice == "HOLD") }
+    wait(200ms)
+  }
 }

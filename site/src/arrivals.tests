@@ -1,0 +1,32 @@
+import ./batch { Batch }
+import ./envelope { Invitation }
+import ./samples { small_batch, small_cues, small_post, small_tangle }
+
+fn needs(round: Round) -> List<(Household, Bool)> {
+  upcoming(round).map(arrival => (arrival.household, arrival.cue.is_held))
+}
+
+test "the arrivals that are near come in order, with what each needs" {
+  var round = Round(small_batch())
+  expect needs(round) == [(:abara, false)]
+  round.play_perfectly(3500)
+  expect needs(round) == [(:endo, true), (:bloom, false)]
+}
+
+test "a rescue is suggested unless it would misdirect an envelope that's on course" {
+  costa_arrives = each(8299, 8300)
+  post = small_post + [Invitation { household: :costa, posted_at: i32(costa_arrives - 5000) }]
+  cues = small_cues + [Cue { at: costa_arrives, is_held: false }]
+
+  // Doyle's only keeps the chutes busy until Costa's is posted.
+  busy_post = post[..3] + [Invitation { household: :doyle, posted_at: 0 }] + post[3..]
+  busy_cues = cues + [Cue { at: 5000, is_held: false }]
+  var round = Round(Batch.checked(small_tangle(), busy_post, busy_cues, 500) else panic("unfair"))
+
+  // Endo's misses its second gate, and will be back at the first at 8000.
+  round.play_perfectly(3500)
+  round.set_lever(false)
+  round.advance(7000)
+  expect needs(round).has((:endo, true)) == (costa_arrives == 8300)
+  expect needs(round).has((:costa, false))
+}

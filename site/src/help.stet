@@ -1,0 +1,34 @@
+// How to play, and the settings.
+import icons { Icon }
+import ./saved
+
+pub view Help() {
+  <section class="help" aria-label="How to play">
+    <ul>
+      <li>
+        <Icon name={icons.mail}/>
+        <span>"Steer each invitation along its ribbon, to the house that has its seal."</span>
+      </li>
+      <li>
+        <Icon name={icons.split}/>
+        <span>
+          "Holding throws the "
+          <b>"white"</b>
+          " gates right. The "
+          <b>"black"</b>
+          " ones are mounted in reverse."
+        </span>
+      </li>
+      <li>
+        <Icon name={icons.repeat}/>
+        <span>"A spring gives a stray one more try. The second time, the animals get it."</span>
+      </li>
+    </ul>
+    <div class="settings">
+      <button aria-pressed={saved.shows_hints} on.click={saved.toggle_hints()}>
+        <Icon name={if saved.shows_hints { icons.lightbulb } else { icons.lightbulb_off }}/>
+        "Hints"
+      </button>
+    </div>
+  </section>
+}

@@ -1,0 +1,34 @@
+// Warnings of what's about to reach a gate.
+import ./arrivals { upcoming, warning_ms }
+import ./game
+import ./layout { Layout }
+import ./saved
+
+// A ring closes on a gate as an envelope nears it. With hints on, the next two gates say what to
+// do.
+pub view Hints(plan: Layout) {
+  for turn, arrival in upcoming(game.current) {
+    distance = F64(arrival.cue.at - game.current.now) / F64(warning_ms)
+    color = arrival.household.home.color
+    advice = if arrival.cue.is_held { "hold" } else { "let go" }
+    <g class="arrival" transform="translate({plan.places[arrival.gate].svg()})">
+      <circle
+        r={(28.0 + 46.0 * distance).to_fixed(1)}
+        stroke={color}
+        opacity={(1.0 - distance).to_fixed(2)}
+      />
+      if saved.shows_hints and turn == 0 {
+        <g class="hint next">
+          <rect x="-48" y="-70" width="96" height="32" rx="16" stroke={color}/>
+          <text y="-47">{advice.upper_ascii()}</text>
+        </g>
+      }
+      if saved.shows_hints and turn == 1 {
+        <g class="hint later">
+          <rect x="-48" y="-96" width="96" height="24" rx="12" stroke={color}/>
+          <text y="-79">"then {advice}"</text>
+        </g>
+      }
+    </g>
+  }
+}
