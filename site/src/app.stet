@@ -4,14 +4,17 @@ import ./desk { Desk }
 import ./game
 import ./help { Help }
 import ./lever { Holdable, Lever }
+import ./picker { Picker }
 
 view Page() {
   <main class="dark" on.keydown={press_key(event)} on.keyup={release_key(event)}>
     <header>
       <h1>"One Lever, " <em>"Every Chute"</em></h1>
     </header>
+    <Picker/>
     <Holdable class="stage" class.running={game.is_running}>
       <Board key={game.wedding} plan={game.wedding.layout()}/>
+      if game.phase == :sorting and game.is_demo { <p class="banner">"Watching a perfect run"</p> }
       if game.phase == :paused { <p class="banner">"Paused"</p> }
       if game.phase == :resuming { <p class="banner">"Ready in {game.countdown}"</p> }
     </Holdable>

@@ -1,23 +1,60 @@
 // The card beside the machine, which says how the batch is going and what to do next.
-import icons { Icon }
 import ./game
+
+table Command | label: Str {
+  start       | "Start sorting"
+  pause       | "Pause"
+  resume      | "Carry on"
+  start_over  | "Start over"
+  again       | "Sort again"
+  next        | "Next wedding"
+  watch       | "Watch a perfect run"
+  take_over   | "My turn"
+}
+
+// The main button and the other one.
+table commands(phase: game.Phase, is_demo: Bool, may_move_on: Bool) -> (Command, Command) {
+  :ready                | _     | _     => (:start, :watch)
+  :sorting or :resuming | false | _     => (:pause, :start_over)
+  :sorting or :resuming | true  | _     => (:pause, :take_over)
+  :paused               | false | _     => (:resume, :start_over)
+  :paused               | true  | _     => (:resume, :take_over)
+  :finished             | true  | _     => (:take_over, :watch)
+  :finished             | false | true  => (:next, :again)
+  :finished             | false | false => (:again, :watch)
+}
+
+live went_well = game.current.delivered_count() * 4 >= game.current.envelopes.size * 3
+live offered = commands(game.phase, game.is_demo, @went_well and game.wedding.next() is not none)
+
+fn run(command: Command) {
+  match command {
+    :start => game.start()
+    :pause => game.pause()
+    :resume => game.resume()
+    :start_over | :again => game.choose(game.wedding)
+    :next => game.choose(game.wedding.next() else game.wedding)
+    :watch => game.start_demo()
+    :take_over => game.rewind()
+  }
+
+  Window.focus("main-button")
+}
 
 pub view Desk() {
   <section class="desk light" aria-label="This batch">
     <h2>{game.wedding.title}</h2>
     <Tally/>
     <div class="buttons">
-      <MainButton/>
-      if game.phase is :paused {
-        <button on.click={start_over()}><Icon name={icons.rotate_ccw}/>"Start over"</button>
-      }
+      // One button serves every phase, so that it keeps the focus and Enter always works.
+      <button id="main-button" class="primary" autofocus on.click={run(@offered.0)}>
+        {@offered.0.label}
+      </button>
+      <button disabled={@offered.1 == :start_over and game.is_running} on.click={run(@offered.1)}>
+        {@offered.1.label}
+      </button>
     </div>
   </section>
-}
-
-fn start_over() {
-  game.choose(game.wedding)
-  Window.focus("main-button")
 }
 
 view Tally() {
@@ -29,28 +66,4 @@ view Tally() {
     <div><dt>"Astray"</dt><dd>"{@astray}"</dd></div>
     <div><dt>"To go"</dt><dd>"{game.current.envelopes.size - @delivered - @astray}"</dd></div>
   </dl>
-}
-
-table main_label(phase: game.Phase) -> Str {
-  :ready                => "Start sorting"
-  :sorting or :resuming => "Pause"
-  :paused               => "Carry on"
-  :finished             => "Sort again"
-}
-
-// One button serves every phase, so that it keeps the focus and Enter always works.
-view MainButton() {
-  fn press() {
-    match game.phase {
-      :ready => game.start()
-      :sorting | :resuming => game.pause()
-      :paused => game.resume()
-      :finished => start_over()
-    }
-  }
-
-  <button id="main-button" class="primary" autofocus on.click={press()}>
-    <Icon name={if game.is_running { icons.pause } else { icons.play }}/>
-    {main_label(game.phase)}
-  </button>
 }

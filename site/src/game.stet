@@ -1,5 +1,7 @@
 // The state of play, and everything that the player can do to it.
+import ./batch { Batch }
 import ./round { Round }
+import ./saved
 import ./scheduler { schedule, shuffle_count }
 import ./stopwatch { Stopwatch }
 import ./weddings { Wedding }
@@ -10,27 +12,41 @@ pub type Phase = ready | sorting | paused | resuming | finished
 pub type Grip = key(Text) | pointer(Int)
 
 pub var wedding = Wedding.elopement
-pub var current = new_round(Wedding.elopement)
+pub var current = Round(fresh_batch(Wedding.elopement))
 pub var phase = Phase.ready
 pub var countdown = 0
+pub var is_demo = false  // In a demo, the page plays the perfect run by itself.
 var watch = Stopwatch {}
 var grips = Set<Grip>()
 
 pub live is_held = @current.is_held
 pub live is_running = @phase is :sorting | :resuming
 
-fn new_round(chosen: Wedding) -> Round { Round(schedule(chosen, Random.below(shuffle_count))) }
+fn fresh_batch(chosen: Wedding) -> Batch { schedule(chosen, Random.below(shuffle_count)) }
 
-// Loads a fresh batch, which waits for `start`.
-pub fn choose(chosen: Wedding) {
-  @wedding = chosen
-  @current = new_round(chosen)
+// Puts a batch in the chutes, where it waits for `start`.
+fn load(take batch: Batch) {
+  @current = Round(batch)
   @watch = Stopwatch {}
   @phase = :ready
+  @is_demo = false
   follow_grips()
 }
 
+pub fn choose(chosen: Wedding) {
+  @wedding = chosen
+  load(fresh_batch(chosen))
+}
+
+pub fn rewind() { load(@current.batch) }
+
 pub fn start() { @phase = :sorting }
+
+pub fn start_demo() {
+  rewind()
+  @is_demo = true
+  start()
+}
 
 pub fn pause() {
   if not @is_running or @current.is_over() { return }
@@ -52,19 +68,23 @@ pub fn let_go(grip: Grip, stamp: F64) {
   follow_grips()
 }
 
-fn follow_grips() { @current.set_lever(not @grips.is_empty()) }
+fn follow_grips() {
+  if not @is_demo { @current.set_lever(not @grips.is_empty()) }
+}
 
 // This runs before each flip as well as for each frame, so that a flip between two frames comes too
 // late for an envelope that arrived just before it.
 fn catch_up(stamp: F64) {
   if @phase != :sorting { return }
-  @current.advance(@watch.run_to(stamp))
+  now = @watch.run_to(stamp)
+  if @is_demo { @current.play_perfectly(now) } else { @current.advance(now) }
 }
 
 task sort {
   run while @phase == :sorting
 
   while not @current.is_over() { catch_up(await Window.next_frame()) }
+  if not @is_demo { saved.record(@wedding, @current.delivered_count()) }
 
   // Let the last landing be seen.
   await sleep(1s)

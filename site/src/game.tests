@@ -15,6 +15,7 @@ test "three envelopes wait in the chute, and the first reaches its gate in a sec
 }
 
 test "with the lever left alone, everything goes round the left loop and astray" {
+  set_time_limit(120s)
   tab = open_game()
   tab.click("Start sorting")
   expect becomes_true(10s, () => tab.count(css(".postmark")) == 1)

@@ -4,6 +4,7 @@ import ./playing { follow_hints, open_game, tally }
 with test_tabs
 
 test "doing what the hints say delivers every invitation, and lights every window" {
+  set_time_limit(120s)
   tab = open_game()
   tab.click("Start sorting")
   follow_hints(tab, until: () => tally(tab)[2] == "0")

@@ -1,6 +1,7 @@
 // What this browser remembers between visits.
 import json { Json }
 import storage
+import ./weddings { Wedding }
 
 data Settings { shows_hints: Bool = true }
 Settings is Json
@@ -10,3 +11,15 @@ live settings = storage.slot("settings", Settings {})
 pub live shows_hints = @settings.value.shows_hints
 
 pub fn toggle_hints() { @settings.change(it => it.shows_hints = not it.shows_hints) }
+
+// The most invitations that the player has delivered, by the wedding's name.
+data Results { best: Map<Text, Int> = Map() }
+Results is Json
+
+live results = storage.slot("results", Results {})
+
+pub fn best_at(wedding: Wedding) -> Int? { @results.value.best.get(wedding.name) }
+
+pub fn record(wedding: Wedding, delivered: Int) {
+  @results.change(it => it.best[wedding.name] = max(delivered, it.best.get(wedding.name) else 0))
+}

@@ -25,7 +25,7 @@ const most_attempts = 500
 
 pub fn schedule(wedding: Wedding, shuffle: Shuffle) -> Batch {
   tangle = wedding.layout().tangle
-  households = routes.houses(tangle).flat_map(house => house.households())
+  households = wedding.households()
   var rng = random.stream(shuffle, Int(wedding))
   for _ in 0..most_attempts {
     var search = Search { wedding, count: households.size }

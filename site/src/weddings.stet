@@ -1,7 +1,9 @@
 // The five weddings, from the gentlest to the most frantic.
 import ./batch { FlipTime }
 import ./curve { Point }
+import ./guests { Household }
 import ./layout { Layout, Sketch, first_gate }
+import ./routes
 
 // The time between invitations shrinks from about `first_gap` to about `last_gap`.
 pub table Wedding | title: Str          | speed: F64 | flip_ms: FlipTime | first_gap: Int | last_gap: Int {
@@ -15,6 +17,10 @@ pub table Wedding | title: Str          | speed: F64 | flip_ms: FlipTime | first
 const layouts: List<Layout> = Wedding.all.map(wedding => Layout(sketch_of(wedding), wedding.speed))
 
 pub fn Wedding.layout(self) -> read Layout { layouts[Int(self)] }
+
+pub fn Wedding.households(self) -> List<Household> {
+  routes.houses(@layout().tangle).flat_map(house => house.households())
+}
 
 pub fn Wedding.next(self) -> Wedding? { Wedding.all.get(Int(self) + 1) }
 

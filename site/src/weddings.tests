@@ -1,5 +1,3 @@
-import ./routes
-
 test "every wedding has two loops, and gates that are mounted both ways" {
   stops = each(Wedding.all).layout().tangle.stops
   expect stops.count(stop => stop is :spring(_)) == 2

@@ -1,0 +1,45 @@
+import test_tabs { becomes_true, css, wait }
+import ./playing { follow_hints, in_flight, is_held, open_game, tally }
+
+with test_tabs
+
+test "the perfect run ignores the player, sets no record, and hands back the same batch" {
+  set_time_limit(120s)
+  tab = open_game()
+  tab.click("The Royal Wedding")
+  first_few = in_flight(tab)
+  tab.click("Watch a perfect run")
+  tab.key_down("space")
+  expect not is_held(tab)
+  wait(65s)
+  expect tally(tab) == ["24", "0", "0"] and tab.texts(css(".best")).is_empty()
+  tab.click("My turn")
+  expect in_flight(tab) == first_few and tally(tab) == ["0", "0", "24"] and is_held(tab)
+}
+
+test "the player can cut a perfect run short, and gets the lever back released" {
+  tab = open_game()
+  tab.click("Watch a perfect run")
+  expect becomes_true(10s, () => is_held(tab))
+  tab.click("My turn")
+  expect not is_held(tab) and tab.is_focused("Start sorting")
+}
+
+test "a good result leads on to the next wedding" {
+  set_time_limit(120s)
+  tab = open_game()
+  tab.click("Start sorting")
+  follow_hints(tab, until: () => tab.is_visible("Next wedding"))
+  tab.press("enter")
+  expect tab.texts(css(".desk h2")) == ["The Village Hall"] and tally(tab) == ["0", "0", "16"]
+}
+
+test "starting over takes a pause first, so that a stray tap can't do it" {
+  tab = open_game()
+  tab.click("Start sorting")
+  wait(25s)
+  expect tab.is_disabled("Start over") and tally(tab) != ["0", "0", "12"]
+  tab.click("Pause")
+  tab.click("Start over")
+  expect tally(tab) == ["0", "0", "12"] and tab.is_focused("Start sorting")
+}

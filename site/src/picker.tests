@@ -1,0 +1,46 @@
+import test_tabs { becomes_true, css, wait }
+import ./playing { follow_hints, open_game, tally }
+
+with test_tabs
+
+test "choosing a wedding in mid-batch loads its tangle, ready to start" {
+  (title, gates, invited) = each(
+    ("The Village Hall", 5, "16"),
+    ("The Garden Party", 6, "20"),
+    ("The Castle", 7, "24"),
+    ("The Royal Wedding", 7, "24"),
+  )
+  tab = open_game()
+  tab.click("Start sorting")
+  wait(5s)
+  tab.click(title)
+  wait(10s)
+  expect tab.texts(css(".desk h2")) == [title] and tab.count(css(".gate")) == gates
+  expect tally(tab) == ["0", "0", invited]
+
+  tab.press("enter")
+  wait(6s)
+  tab.click("The Elopement")
+  expect tab.count(css(".gate")) == 4 and tab.count(css(".letter")) == 3
+}
+
+test "the best result is kept through a worse one and a reload" {
+  set_time_limit(120s)
+  tab = open_game()
+  tab.click("Start sorting")
+  follow_hints(tab, until: () => tab.is_visible("Next wedding"))
+  playing.set_lever(tab, false)
+  tab.click("Sort again")
+  tab.click("Start sorting")
+  expect becomes_true(70s, () => tab.is_visible("Sort again"))
+  tab.reload()
+  expect tab.texts(css(".best")) == ["12/12"]
+    and tab.texts(css(".perfect .name")) == ["The Elopement"]
+}
+
+test "saved results that can't be read don't stop the game" {
+  tab = open_game()
+  tab.store(:local, "results", "nonsense")
+  tab.reload()
+  expect tab.is_visible("Start sorting") and tab.texts(css(".best")).is_empty()
+}
