@@ -25,6 +25,9 @@ h1 em { display: inline-block; color: var(--brass); }
   overflow: hidden;
   border-radius: 14px;
   box-shadow: 0 0 0 2px var(--brass-dark), 0 12px 40px #0008;
+}
+
+.pressable {
   cursor: pointer;
   user-select: none;
   -webkit-user-select: none;

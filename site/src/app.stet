@@ -5,6 +5,7 @@ import ./game
 import ./help { Help }
 import ./lever { Holdable, Lever }
 import ./picker { Picker }
+import ./seating { Seating, headline }
 
 view Page() {
   <main class="dark" on.keydown={press_key(event)} on.keyup={release_key(event)}>
@@ -12,16 +13,25 @@ view Page() {
       <h1>"One Lever, " <em>"Every Chute"</em></h1>
     </header>
     <Picker/>
-    <Holdable class="stage" class.running={game.is_running}>
-      <Board key={game.wedding} plan={game.wedding.layout()}/>
-      if game.phase == :sorting and game.is_demo { <p class="banner">"Watching a perfect run"</p> }
-      if game.phase == :paused { <p class="banner">"Paused"</p> }
-      if game.phase == :resuming { <p class="banner">"Ready in {game.countdown}"</p> }
-    </Holdable>
+    if game.phase == :finished {
+      <div class="stage"><Seating sorted={game.current}/></div>
+    } else {
+      <PostRoom/>
+    }
     <Desk/>
     <Lever/>
     <Help/>
+    <p class="sr-only" role="status">if game.phase == :finished { {headline(game.current)} }</p>
   </main>
+}
+
+view PostRoom() {
+  <Holdable class="stage pressable" class.running={game.is_running}>
+    <Board key={game.wedding} plan={game.wedding.layout()}/>
+    if game.phase == :sorting and game.is_demo { <p class="banner">"Watching a perfect run"</p> }
+    if game.phase == :paused { <p class="banner">"Paused"</p> }
+    if game.phase == :resuming { <p class="banner">"Ready in {game.countdown}"</p> }
+  </Holdable>
 }
 
 // Space is always the lever, so that it never presses whichever button was clicked last.

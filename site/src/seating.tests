@@ -1,0 +1,65 @@
+import test_tabs { BrowserTab, css, wait }
+import ./playing { follow_hints, in_flight, letter, open_game, place_of, set_lever, tally }
+
+with test_tabs
+
+fn is_seated(tab: BrowserTab) -> Bool { tab.count(css(".seating")) == 1 }
+
+test "after a perfect run, each household sits at its own house's table" {
+  set_time_limit(120s)
+  tab = open_game()
+  tab.click("Watch a perfect run")
+  wait(50s)
+  expect tab.texts(css(".headline")) == ["12 of 12 households came"]
+  expect tab.texts(css(".house")) == ["Heart House", "Sun Terrace", "Leaf Lodge"]
+  expect tab.texts(css("[data-house=sun] .surname")) == ["Endo", "Finch", "Gupta", "Haas"]
+  expect tab.count(css(".place .person")) == 24 and tab.count(css(".missed")) == 0
+  expect tab.count(css(".confetti")) > 0
+}
+
+test "a lever that's never held seats twelve geese, and one that's always held seats twelve goats" {
+  set_time_limit(120s)
+  (is_held, animal) = each((false, "goose"), (true, "goat"))
+  tab = open_game()
+  tab.click("Start sorting")
+  set_lever(tab, is_held)
+  wait(65s)
+  expect tab.texts(css(".headline")) == ["0 of 12 households came"]
+  expect tab.texts(css(".verdict")) == ["Legally speaking, this is now a farm."]
+  expect tab.count(css(".place .{animal}")) == 12
+    and tab.count(css(".instead", text: "a {animal}")) == 12
+  expect tab.count(css(".place .person, .confetti")) == 0
+  expect (tab.count(css(".cake.eaten")) == 1) == is_held
+}
+
+// Follows the hints to the end, except while one invitation passes the gate that's this far down.
+fn play_with_one_slip(tab: BrowserTab, surname: Str, gate_y: F64) {
+  follow_hints(tab, until: () => in_flight(tab).has(surname))
+  follow_hints(tab, until: () => place_of(tab, letter(surname)).y > gate_y - 30.0)
+  set_lever(tab, not playing.is_held(tab))
+  wait(400ms)
+  follow_hints(tab, until: () => is_seated(tab))
+}
+
+test "a slip at the last gate puts a stranger in that household's place" {
+  set_time_limit(120s)
+  tab = open_game()
+  tab.click("Start sorting")
+  play_with_one_slip(tab, "Endo", 545.0)
+  expect tab.texts(css(".headline")) == ["11 of 12 households came"]
+    and tally(tab) == ["11", "1", "0"]
+  expect tab.name_of(css(".missed"))
+    == "A stranger from Leaf Lodge came instead of the Endo household."
+  expect tab.count(css(".place[data-for=endo] .disguise")) == 1
+}
+
+// This slips on the last invitation, since an earlier one may come back level with another.
+test "a slip into a loop can be put right" {
+  set_time_limit(120s)
+  tab = open_game()
+  tab.click("Start sorting")
+  follow_hints(tab, until: () => tab.texts(css(".waiting")) == ["0"])
+  play_with_one_slip(tab, in_flight(tab).reversed()[0], 405.0)
+  expect tally(tab) == ["12", "0", "0"]
+  expect tab.texts(css(".verdict")) == ["Everyone came, even if the post took the scenic route."]
+}
