@@ -3,6 +3,7 @@ import ./batch { Batch }
 import ./round { Round }
 import ./saved
 import ./scheduler { schedule, shuffle_count }
+import ./sound
 import ./stopwatch { Stopwatch }
 import ./weddings { Wedding }
 
@@ -69,15 +70,22 @@ pub fn let_go(grip: Grip, stamp: F64) {
 }
 
 fn follow_grips() {
-  if not @is_demo { @current.set_lever(not @grips.is_empty()) }
+  is_gripped = not @grips.is_empty()
+  if @is_demo or is_gripped == @current.is_held { return }
+  @current.set_lever(is_gripped)
+  sound.clack(is_gripped)
 }
 
 // This runs before each flip as well as for each frame, so that a flip between two frames comes too
 // late for an envelope that arrived just before it.
 fn catch_up(stamp: F64) {
   if @phase != :sorting { return }
+  (delivered, astray) = (@current.delivered_count(), @current.astray_count())
   now = @watch.run_to(stamp)
   if @is_demo { @current.play_perfectly(now) } else { @current.advance(now) }
+
+  if @current.delivered_count() > delivered { sound.chime(@current.delivered_count()) }
+  if @current.astray_count() > astray { sound.honk() }
 }
 
 task sort {

@@ -29,6 +29,10 @@ pub view Help() {
         <Icon name={if saved.shows_hints { icons.lightbulb } else { icons.lightbulb_off }}/>
         "Hints"
       </button>
+      <button aria-pressed={saved.has_sound} on.click={saved.toggle_sound()}>
+        <Icon name={if saved.has_sound { icons.volume_2 } else { icons.volume_x }}/>
+        "Sound"
+      </button>
     </div>
   </section>
 }

@@ -5,10 +5,25 @@ import ./emblems { Seal }
 import ./game
 import ./guests { Mailbox }
 
+const receipt_ms = 900
+
 pub view MailboxFront(mailbox: Mailbox, at: Point) {
+  live just_landed =
+    game.current.post_in(mailbox).filter(envelope => game.current.now - envelope.due < receipt_ms)
+
   <g class="mailbox" data-mailbox={mailbox.name} transform="translate({at.svg()})">
     if mailbox.is_house() { <House house={mailbox}/> } else { <Hutch animal={mailbox}/> }
     <text class="title" y="88">{mailbox.title}</text>
+    for envelope in @just_landed key envelope.invitation.household {
+      <Receipt is_right={envelope.is_delivered()}/>
+    }
+  </g>
+}
+
+view Receipt(is_right: Bool) {
+  <g class="receipt" class.right={is_right}>
+    <circle r="18"/>
+    <path d={if is_right { "M-8 0L-2 7L9 -6" } else { "M-7 -7L7 7M7 -7L-7 7" }}/>
   </g>
 }
 

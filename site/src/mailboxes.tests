@@ -1,0 +1,32 @@
+import test_tabs { becomes_true, css, wait }
+import ./guests { Household }
+import ./playing { in_flight, open_game }
+
+with test_tabs
+
+test "a delivery puts a tick over its own house for a moment, and lights one window" {
+  tab = open_game()
+  first = Household.from_name(in_flight(tab)[0].lower_ascii()) else panic("no such household")
+  house = "[data-mailbox={first.home.name}]"
+  tab.click("Watch a perfect run")
+  expect becomes_true(10s, () => tab.count(css(".receipt")) == 1)
+  expect tab.count(css("{house} .receipt.right")) == 1
+  expect tab.count(css("{house} .lit")) == 1 and tab.count(css(".lit")) == 1
+  wait(1s)
+  expect tab.count(css("{house} .receipt")) == 0
+}
+
+test "a wrong delivery gets a cross" {
+  tab = open_game()
+  tab.click("Start sorting")
+  expect becomes_true(30s, () => tab.count(css("[data-mailbox=goose] .receipt")) == 1)
+  expect tab.count(css(".receipt.right")) == 0
+}
+
+test "the sound can be turned off, and stays off" {
+  tab = open_game()
+  expect tab.attribute("Sound", "aria-pressed") == "true"
+  tab.click("Sound")
+  tab.reload()
+  expect tab.attribute("Sound", "aria-pressed") == "false"
+}
