@@ -69,6 +69,11 @@ pub fn let_go(grip: Grip, stamp: F64) {
   follow_grips()
 }
 
+fn drop_grips() {
+  @grips = Set<Grip>()
+  follow_grips()
+}
+
 fn follow_grips() {
   is_gripped = not @grips.is_empty()
   if @is_demo or is_gripped == @current.is_held { return }
@@ -97,6 +102,9 @@ task sort {
   // Let the last landing be seen.
   await sleep(1s)
   @phase = :finished
+
+  // The chutes are gone now, and can't report that a finger has left them.
+  drop_grips()
 }
 
 // After a pause, the player needs a moment to get a hand back on the lever.
@@ -116,7 +124,6 @@ task pause_when_away {
   loop {
     await Window.wait_for(["blur", "visibilitychange"])
     pause()
-    @grips = Set<Grip>()
-    follow_grips()
+    drop_grips()
   }
 }

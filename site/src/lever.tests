@@ -1,4 +1,4 @@
-import test_tabs { css }
+import test_tabs { css, wait }
 import ./playing { is_held, open_game }
 
 with test_tabs
@@ -54,5 +54,16 @@ test "Enter holds the lever while that has the focus" {
   tab.key_down("enter")
   expect is_held(tab)
   tab.key_up("enter")
+  expect not is_held(tab)
+}
+
+test "a finger that's on the chutes when the seating picture replaces them doesn't jam the lever" {
+  set_time_limit(120s)
+  tab = open_game()
+  tab.click("Start sorting")
+  tab.finger_down(css(".board"), 300.0, 300.0)
+  wait(65s)
+  tab.finger_up()
+  tab.click("Sort again")
   expect not is_held(tab)
 }

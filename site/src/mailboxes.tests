@@ -5,7 +5,8 @@ import ./playing { in_flight, open_game }
 with test_tabs
 
 test "a delivery puts a tick over its own house for a moment, and lights one window" {
-  tab = open_game()
+  set_time_limit(120s)
+  tab = open_game(has_sound: true)
   first = Household.from_name(in_flight(tab)[0].lower_ascii()) else panic("no such household")
   house = "[data-mailbox={first.home.name}]"
   tab.click("Watch a perfect run")
@@ -17,14 +18,15 @@ test "a delivery puts a tick over its own house for a moment, and lights one win
 }
 
 test "a wrong delivery gets a cross" {
-  tab = open_game()
+  set_time_limit(120s)
+  tab = open_game(has_sound: true)
   tab.click("Start sorting")
   expect becomes_true(30s, () => tab.count(css("[data-mailbox=goose] .receipt")) == 1)
   expect tab.count(css(".receipt.right")) == 0
 }
 
 test "the sound can be turned off, and stays off" {
-  tab = open_game()
+  tab = open_game(has_sound: true)
   expect tab.attribute("Sound", "aria-pressed") == "true"
   tab.click("Sound")
   tab.reload()

@@ -2,8 +2,14 @@
 import test_tabs { BrowserTab, css, open_tab, wait }
 import ./curve { Point }
 
-pub fn open_game() -> BrowserTab {
+// Sound needs a real browser, which is slower, so most tests turn it off.
+pub fn open_game(has_sound: Bool = false) -> BrowserTab {
   tab = open_tab("/")
+  if not has_sound {
+    tab.click("Sound")
+    tab.reload()
+  }
+
   tab.set_frame_rate(10)
   tab
 }
