@@ -24,6 +24,7 @@ fn play(wave: OscillatorType, from: F64, to: F64, seconds: F64) {
   if not saved.has_sound { return }
   if @audio is none and window.supports("AudioContext") { @audio = AudioContext() }
   context = @audio else return
+  if context.state != :running { wake() }
   now = context.current_time
 
   tone = OscillatorNode(context, type: wave)
@@ -37,4 +38,11 @@ fn play(wave: OscillatorType, from: F64, to: F64, seconds: F64) {
   volume.connect(context.destination)
   tone.start(now)
   tone.stop(now + seconds)
+}
+
+// A phone suspends sound that wasn't started by a tap, or that a call has interrupted.
+action wake() {
+  restart if running
+
+  if @audio is some(context) { await context.resume() }
 }
