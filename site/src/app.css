@@ -3,7 +3,8 @@ main {
   display: grid;
   grid-template:
     "title stage desk" auto
-    "weddings stage desk" auto
+    "weddings stage desk" 8rem
+    "weddings stage lever" auto
     "help stage lever" 1fr
     / clamp(15rem, 19vw, 20rem) minmax(0, calc((100dvh - 2rem) * 0.927)) clamp(15rem, 19vw, 20rem);
   justify-content: center;
@@ -22,9 +23,10 @@ h1 em { display: inline-block; color: var(--brass); }
 .stage {
   grid-area: stage;
   position: relative;
+  container-type: inline-size;
   overflow: hidden;
   border-radius: 14px;
-  box-shadow: 0 0 0 2px var(--brass-dark), 0 12px 40px #0008;
+  box-shadow: 0 0 0 2px var(--brass-dark);
 }
 
 .pressable {
@@ -47,7 +49,7 @@ h1 em { display: inline-block; color: var(--brass); }
   border-radius: 2em;
   background: var(--brass);
   color: var(--night);
-  font: italic clamp(0.85rem, 2.8vmin, 1.5rem) var(--font-heading);
+  font: italic 3.3cqw var(--font-heading);
   white-space: nowrap;
 }
 

@@ -21,7 +21,9 @@ view Page() {
     <Desk/>
     <Lever/>
     <Help/>
-    <p class="sr-only" role="status">if game.phase == :finished { {headline(game.current)} }</p>
+    <p class="sr-only" role="status">
+      if game.phase == :finished { {headline(game.current)} }
+    </p>
   </main>
 }
 
@@ -29,6 +31,7 @@ view PostRoom() {
   <Holdable class="stage pressable" class.running={game.is_running}>
     <Board key={game.wedding} plan={game.wedding.layout()}/>
     if game.phase == :sorting and game.is_demo { <p class="banner">"Watching a perfect run"</p> }
+    if game.phase == :ready { <p class="banner">"Send each seal to its house"</p> }
     if game.phase == :paused { <p class="banner">"Paused"</p> }
     if game.phase == :resuming { <p class="banner">"Ready in {game.countdown}"</p> }
   </Holdable>

@@ -19,14 +19,14 @@ pub view Hints(plan: Layout) {
       />
       if saved.shows_hints and turn == 0 {
         <g class="hint next">
-          <rect x="-48" y="-70" width="96" height="32" rx="16" stroke={color}/>
-          <text y="-47">{advice.upper_ascii()}</text>
+          <rect x="-48" y="38" width="96" height="32" rx="16" stroke={color}/>
+          <text y="61">{advice.upper_ascii()}</text>
         </g>
       }
       if saved.shows_hints and turn == 1 {
         <g class="hint later">
-          <rect x="-48" y="-96" width="96" height="24" rx="12" stroke={color}/>
-          <text y="-79">"then {advice}"</text>
+          <rect x="-48" y="73" width="96" height="24" rx="12" stroke={color}/>
+          <text y="90">"then {advice}"</text>
         </g>
       }
     </g>

@@ -35,7 +35,7 @@
   .for-keys { display: none; }
 }
 
-@media (max-width: 1099px), (max-height: 640px) {
+@media (max-width: 1099px) {
   .lever { flex-direction: row; padding: 0.6rem 1rem; }
   .lever svg { width: 6.5rem; }
 }
