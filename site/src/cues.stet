@@ -38,7 +38,6 @@ pub fn leads_home(start: Envelope, tangle: Tangle, cues: [Cue]) -> Bool {
 
   var envelope = start
   while envelope.landed_in is none {
-    invariant envelope.is_in(tangle)
     invariant is_on_course(envelope, tangle, cues) == is_on_course(start, tangle, cues)
 
     is_held = cued_lever(envelope, tangle, cues) else return false

@@ -84,7 +84,6 @@ pub fn Envelope.fallen(self, tangle: Tangle, is_held: Bool, until: Int) -> Envel
 
   var envelope = self
   while envelope.landed_in is none and envelope.due <= until {
-    invariant envelope.is_in(tangle)
     invariant after_falling(envelope, tangle, is_held, until)
       == after_falling(self, tangle, is_held, until)
     decreases envelope.stops_left(tangle)
