@@ -69,11 +69,6 @@ pub fn let_go(grip: Grip, stamp: F64) {
   follow_grips()
 }
 
-fn drop_grips() {
-  @grips = Set<Grip>()
-  follow_grips()
-}
-
 fn follow_grips() {
   is_gripped = not @grips.is_empty()
   if @is_demo or is_gripped == @current.is_held { return }
@@ -104,7 +99,8 @@ task sort {
   @phase = :finished
 
   // The chutes are gone now, and can't report that a finger has left them.
-  drop_grips()
+  @grips.retain(grip => grip is :key(_))
+  follow_grips()
 }
 
 // After a pause, the player needs a moment to get a hand back on the lever.
@@ -124,6 +120,7 @@ task pause_when_away {
   loop {
     await Window.wait_for(["blur", "visibilitychange"])
     pause()
-    drop_grips()
+    @grips = Set<Grip>()
+    follow_grips()
   }
 }

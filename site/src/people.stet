@@ -1,7 +1,10 @@
 // The people in the seating picture. Each is drawn from the chest up, standing on the origin.
 
 const skins: List<Literal> = ["#8d5a3b", "#f6d0b0", "#c68a5b", "#6b4230", "#e8b58c"]
-const hair_colors: List<Literal> = ["#2b2024", "#7a4524", "#cfcac4", "#1c1618", "#b9562b", "#40291d", "#d9a848"]
+
+const hair_colors: List<Literal> = [
+  "#2b2024", "#7a4524", "#cfcac4", "#1c1618", "#b9562b", "#40291d", "#d9a848",
+]
 
 const hairstyles: List<Text> = [
   "M-13 -38Q-15 -54 0 -53Q15 -54 13 -38Q11 -47 4 -46Q-8 -43 -11 -45Z",
@@ -16,7 +19,13 @@ view Person(look: Int, x: F64, clothes: Literal, children: view()) {
     <path d="M-17 0Q-18 -24 0 -25Q18 -24 17 0Z" fill={clothes}/>
     <circle cy="-37" r="13" fill={skins[look % skins.size]}/>
     <path d={hairstyles[look % hairstyles.size]} fill={hair_colors[look % hair_colors.size]}/>
-    <path d="M-5 -38v1M5 -38v1M-4 -31q4 4 8 0" fill="none" stroke="#24140f" stroke-width="2" stroke-linecap="round"/>
+    <path
+      d="M-5 -38v1M5 -38v1M-4 -31q4 4 8 0"
+      fill="none"
+      stroke="#24140f"
+      stroke-width="2"
+      stroke-linecap="round"
+    />
     children()
   </g>
 }
@@ -27,7 +36,14 @@ view BowTie() {
 }
 
 view Pearls() {
-  <path d="M-8 -21Q0 -10 8 -21" fill="none" stroke="white" stroke-width="3" stroke-dasharray="0 4" stroke-linecap="round"/>
+  <path
+    d="M-8 -21Q0 -10 8 -21"
+    fill="none"
+    stroke="white"
+    stroke-width="3"
+    stroke-dasharray="0 4"
+    stroke-linecap="round"
+  />
 }
 
 pub view Guests(look: Int, clothes: Literal) {
