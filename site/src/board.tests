@@ -1,4 +1,6 @@
 import test_tabs { css, open_tab }
+import ./guests { Household }
+import ./playing { in_flight, letter, place_of }
 
 with test_tabs
 
@@ -17,4 +19,15 @@ test "the first gate's signs and ribbons show the houses on each side" {
   expect tab.attribute(css(".pipe[data-to='1'] .ribbon"), "stroke") == "#e0475b"
   expect tab.count(css(".signpost[data-to='5'] .seal")) == 2
   expect tab.count(css(".pipe[data-to='5'] .ribbon")) == 2
+  expect place_of(tab, ".signpost[data-to='1'] .seal").x < 0.0
+  expect place_of(tab, ".signpost[data-to='5'] [data-house=sun]").x > 0.0
+}
+
+test "each envelope has the seal that's on its own household's mailbox" {
+  tab = open_tab("/")
+  surname = in_flight(tab)[each(0..3)]
+  household = Household.from_name(surname.lower_ascii()) else panic("no such household")
+  home = household.home.name
+  expect tab.attribute(css("{letter(surname)} .seal"), "data-house") == home
+  expect tab.attribute(css("[data-mailbox={home}] .seal"), "data-house") == home
 }

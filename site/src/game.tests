@@ -63,9 +63,9 @@ test "leaving the tab pauses the game and lets go of the lever" {
 test "a flip between two frames counts from its own instant" {
   (delay, goes_right) = each((1490ms, true), (1510ms, false))
   tab = open_game()
-  wait(150ms)
+  tab.set_frame_rate(11)  // No frame falls near the arrival, which is at 1500 ms.
   tab.click("Start sorting")
-  tab.press("space")  // This starts the clock at once, and out of step with the frames.
+  tab.press("space")  // This starts the clock at once.
   wait(delay)
   tab.key_down("space")
   wait(1s)

@@ -1,5 +1,5 @@
-import test_tabs { becomes_true, css }
-import ./playing { follow_hints, open_game, tally }
+import test_tabs { css, wait }
+import ./playing { follow_hints, in_flight, letter, open_game, place_of, tally }
 
 with test_tabs
 
@@ -17,4 +17,12 @@ test "hints can be turned off, and stay off" {
   tab.click("Hints")
   tab.reload()
   expect tab.count(css(".hint")) == 0 and tab.count(css(".arrival circle")) == 1
+}
+
+test "the hint is on the gate that the next envelope is about to reach" {
+  tab = open_game()
+  tab.click("Watch a perfect run")
+  wait(3650ms)  // The first envelope is now just short of its second gate.
+  gate = place_of(tab, ".arrival:has(.hint.next)")
+  expect gate.y == 405.0 and (place_of(tab, letter(in_flight(tab)[0])) - gate).length() < 60.0
 }
