@@ -55,7 +55,8 @@ it accepts:
 - That keys, pointers and the browser's clock reach the rules correctly, and that pausing works.
 - The hints, the tallies, the saved results, and what's drawn, including the seating picture.
 
-Tests play the sounds, but don't check what's heard.
+Tests play the sounds, but don't check what's heard. Nor do they time a flip that falls between two
+frames, since the test browser draws a frame at each step.
 
 ## Where the brief was silent
 
