@@ -17,7 +17,8 @@ only been tried in Chromium.
 - **Hold Space,** or press on the lever or the chutes. White gates swing right, and black ones, which
   are mounted in reverse, swing left. Let go and they all swing back.
 - **Follow the ribbons.** A chute carries the color of each house that it leads to.
-- **Enter** presses the main button, and **Escape** pauses. So does leaving the window.
+- **Enter** presses the main button, unless you've tabbed to another control.
+- **Escape** pauses, and so does leaving the window.
 - **Watch a perfect run** has the page play your batch, and then you can try the same one.
 - **Hints** say what the next two gates need. Turn them off for a harder game.
 

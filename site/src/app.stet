@@ -1,6 +1,6 @@
 // A game in which one lever flips every gate in a tangle of mail chutes.
 import ./board { Board }
-import ./desk { Desk }
+import ./desk { Desk, press_main_button }
 import ./game
 import ./help { Help }
 import ./lever { Holdable, Lever }
@@ -45,6 +45,11 @@ fn press_key(event: KeyEvent) {
       game.take_hold(:key(event.key), event.time_stamp)
     }
     "Enter" if event.repeat => event.prevent_default()
+    // A click on the chutes leaves no control with the focus.
+    "Enter" if event.target_is_self => {
+      event.prevent_default()
+      press_main_button()
+    }
     "Escape" => game.pause()
     else => return
   }

@@ -41,13 +41,15 @@ fn run(command: Command) {
   Window.focus("main-button")
 }
 
+pub fn press_main_button() { run(@offered.0) }
+
 pub view Desk() {
   <section class="desk light" aria-label="This batch">
     <h2>{game.wedding.title}</h2>
     <Tally/>
     <div class="buttons">
-      // One button serves every phase, so that it keeps the focus and Enter always works.
-      <button id="main-button" class="primary" autofocus on.click={run(@offered.0)}>
+      // One button serves every phase, so that it keeps the focus.
+      <button id="main-button" class="primary" autofocus on.click={press_main_button()}>
         {@offered.0.label}
       </button>
       <button disabled={@offered.1 == :start_over and game.is_running} on.click={run(@offered.1)}>

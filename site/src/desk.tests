@@ -43,3 +43,36 @@ test "starting over takes a pause first, so that a stray tap can't do it" {
   tab.click("Start over")
   expect tally(tab) == ["0", "0", "12"] and tab.is_focused("Start sorting")
 }
+
+test "Enter presses the main button once, whatever was clicked last" {
+  set_time_limit(120s)
+  clicked = each(css(".board"), css("h1"), css(".tally"), "Lever", "Hints", "Sound")
+  tab = open_game()
+  tab.click("Start sorting")
+  tab.click(clicked)
+  tab.press("escape")
+  expect tab.is_visible("Paused")
+  tab.key_down("enter")
+  tab.key_repeat("enter")
+  expect tab.is_visible("Ready in 3") and not is_held(tab)
+}
+
+test "Enter leaves the seating picture after a batch that was played on the chutes" {
+  set_time_limit(120s)
+  tab = open_game()
+  tab.click("Start sorting")
+  tab.click(css(".board"))
+  expect becomes_true(70s, () => tab.is_visible("Sort again"))
+  tab.press("space")
+  expect tab.count(css(".seating")) == 1
+  tab.press("enter")
+  expect tab.is_focused("Start sorting") and tally(tab) == ["0", "0", "12"]
+}
+
+test "Enter presses only the control that the keyboard has moved to" {
+  tab = open_game()
+  tab.press_in("Hints", "enter")
+  expect tab.attribute("Hints", "aria-pressed") == "false" and tab.is_visible("Start sorting")
+  tab.press_in("Lever", "enter")
+  expect tab.is_visible("Start sorting")
+}

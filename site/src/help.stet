@@ -24,7 +24,8 @@ pub view Help() {
         <span>"A spring gives a stray one more try. The second time, the animals get it."</span>
       </li>
     </ul>
-    <div class="settings">
+    // A click doesn't take the focus, so that Enter goes on pressing the main button.
+    <div class="settings" on.mousedown={event.prevent_default()}>
       <button aria-pressed={saved.shows_hints} on.click={saved.toggle_hints()}>
         <Icon name={if saved.shows_hints { icons.lightbulb } else { icons.lightbulb_off }}/>
         "Hints"

@@ -22,6 +22,8 @@ pub view Lever() {
       class="plain lever"
       aria-label="Lever"
       aria-pressed={game.is_held}
+      // A click doesn't take the focus, so that Enter goes on pressing the main button.
+      on.mousedown={event.prevent_default()}
       on.keydown.enter={game.take_hold(:key(event.key), event.time_stamp)}
     >
       <svg viewBox="-100 -118 200 132" aria-hidden="true">
