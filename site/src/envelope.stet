@@ -1,6 +1,6 @@
 // How one envelope moves through the tangle.
 import ./guests { Household, Mailbox }
-import ./tangle { Chute, Tangle, longest_chute }
+import ./tangle { Chute, Gate, Tangle, longest_chute }
 
 pub data Invitation { household: Household, posted_at: i32 }
 
@@ -15,7 +15,9 @@ pub data Envelope {
 }
 
 pub fn Envelope.new(invitation: Invitation, tangle: Tangle) -> Envelope {
-  claim result.is_in(tangle)
+  claim result.is_in(tangle) and result.invitation == invitation
+  claim result.chute == tangle.feed and result.due - invitation.posted_at == tangle.feed.ms
+  claim not result.has_looped and result.landed_in is none
 
   Envelope { invitation, chute: tangle.feed, due: invitation.posted_at + tangle.feed.ms }
 }
@@ -56,12 +58,18 @@ pub fn Envelope.past_stop(self, tangle: Tangle, is_held: Bool) -> Envelope {
   proved require @is_in(tangle) and @landed_in is none
   claim result.is_in(tangle) and result.invitation == @invitation
   claim 0 <= result.stops_left(tangle) < @stops_left(tangle)
+
+  // It spends exactly a chute's time in that chute, and none at a stop.
+  claim result.due - @due == (if result.landed_in is none { result.chute.ms } else { 0 })
+
+  // Only a spring uses up the second chance, and nothing gives it back.
+  claim result.has_looped == (@has_looped or tangle.stops[@chute.to] is :spring(_))
   claim match tangle.stops[@chute.to] {
     :gate(gate) => result.landed_in is none
       and result.chute == (if gate.side(is_held) == :left { gate.left } else { gate.right })
     :spring(spring) => result.landed_in is none
       and result.chute == (if @has_looped { spring.down } else { spring.up })
-    :mailbox(mailbox) => result.landed_in == mailbox
+    :mailbox(mailbox) => result.landed_in == mailbox and result.chute == @chute
   }
 
   match tangle.stops[@chute.to] {
@@ -128,4 +136,27 @@ pub proof fn frames_do_not_matter(
   if envelope.landed_in is none and envelope.due <= frame {
     frames_do_not_matter(envelope.past_stop(tangle, is_held), tangle, is_held, frame, until)
   }
+}
+
+// No envelope is misdirected by where the lever was a millisecond before it arrived, or by where it
+// is a millisecond after.
+pub proof fn only_the_instant_of_arrival_counts(
+  envelope: Envelope,
+  tangle: Tangle,
+  gate: Gate,
+  held_before: Bool,
+  held_on_arrival: Bool,
+  held_after: Bool,
+  later: Int,
+) {
+  require envelope.is_in(tangle) and envelope.landed_in is none
+  require tangle.stops[envelope.chute.to] == :gate(gate)
+
+  spec taken = if held_on_arrival != gate.is_reversed { gate.right } else { gate.left }
+  spec nearing = after_falling(envelope, tangle, held_before, envelope.due - 1)
+  spec arrived = after_falling(nearing, tangle, held_on_arrival, envelope.due)
+  spec beyond = after_falling(arrived, tangle, held_after, later)
+  claim nearing == envelope
+  claim arrived.chute == taken and arrived.due == envelope.due + taken.ms
+  claim if later < envelope.due + taken.ms { beyond == arrived }
 }

@@ -50,6 +50,8 @@ fn leads_down(stop: Stop, index: Int, count: Int) -> Bool {
 
 // Returns none if a chute leads nowhere, or leads back up without a spring.
 pub fn Tangle.checked(feed: Chute, take stops: List<Stop>) -> Tangle? {
+  claim if result is some(tangle) { tangle.feed == feed and tangle.stops == stops }
+
   if not (0 <= feed.to < stops.size <= most_stops) { return none }
   for index, stop in stops {
     if not leads_down(stop, index, stops.size) { return none }
