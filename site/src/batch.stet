@@ -22,17 +22,34 @@ pub type Batch {
   pub readonly flip_ms: FlipTime,
 }
   // A perfect run exists, and a person has time to make it.
-  claim every invitation in @invitations {
-    is_on_course(Envelope(invitation, @tangle), @tangle, @cues)
-  }
-  claim every cue in @cues { cue.at >= lead_in }
-  claim every invitation in @invitations { invitation.posted_at + @tangle.feed.ms >= lead_in }
-  claim every cue in @cues {
-    every other in @cues { not cue.clashes_with(other, @flip_ms) }
-  }
+  claim all_get_home(@invitations, @tangle, @cues)
+  claim starts_gently(@invitations, @tangle, @cues)
+  claim leaves_time_to_flip(@cues, @flip_ms)
   claim are_for_different_households(@invitations)
   claim are_in_order(@invitations) and is_quickening(@invitations)
   claim is_busy(@invitations, @tangle)
+
+// The spec functions here have their own numbers and sums, so that a slip in the check's can't
+// change the rules too.
+
+spec fn all_get_home(invitations: [Invitation], tangle: Tangle, cues: [Cue]) -> Bool {
+  every invitation in invitations { is_on_course(Envelope(invitation, tangle), tangle, cues) }
+}
+
+spec fn starts_gently(invitations: [Invitation], tangle: Tangle, cues: [Cue]) -> Bool {
+  (every cue in cues { cue.at >= 1000 })
+    and every invitation in invitations { invitation.posted_at + tangle.feed.ms >= 1000 }
+}
+
+spec fn leaves_time_to_flip(cues: [Cue], flip_ms: Int) -> Bool {
+  every earlier in cues {
+    every later in cues {
+      if earlier.at <= later.at and earlier.is_held != later.is_held {
+        later.at - earlier.at >= flip_ms
+      }
+    }
+  }
+}
 
 spec fn are_for_different_households(invitations: [Invitation]) -> Bool {
   every later in 0..invitations.size {
@@ -48,24 +65,23 @@ spec fn are_in_order(invitations: [Invitation]) -> Bool {
   }
 }
 
-// Each bar takes less time to post than the one before it. Bars are counted back from the end.
+// Counting back from the end in bars of four gaps, each bar takes less time to post than the one
+// before it.
 spec fn is_quickening(invitations: [Invitation]) -> Bool {
-  every index in 2 * gaps_in_bar..invitations.size {
-    if ends_bar(index, invitations.size) {
-      bar_ms(invitations, index) < bar_ms(invitations, index - gaps_in_bar)
+  every end in 8..invitations.size {
+    if end % 4 == (invitations.size - 1) % 4 {
+      invitations[end].posted_at - invitations[end - 4].posted_at
+        < invitations[end - 4].posted_at - invitations[end - 8].posted_at
     }
   }
 }
 
-// The first few are in the chutes from the start, and none can land until another has replaced it.
+// The first three are in the chutes from the start, and none can land until another has replaced
+// it.
 pub spec fn is_busy(invitations: [Invitation], tangle: Tangle) -> Bool {
-  invitations.size >= fewest_in_flight and every index in 0..invitations.size {
+  invitations.size >= 3 and every index in 0..invitations.size {
     invitations[index].posted_at
-      <= (if index < fewest_in_flight {
-        0
-      } else {
-        invitations[index - fewest_in_flight].earliest_landing(tangle)
-      })
+      <= (if index < 3 { 0 } else { invitations[index - 3].earliest_landing(tangle) })
   }
 }
 
@@ -84,6 +100,21 @@ pub fn Batch.checked(
   take cues: List<Cue>,
   flip_ms: FlipTime,
 ) -> Batch? {
+  claim (result is not none)
+    == (all_get_home(invitations, tangle, cues)
+      and starts_gently(invitations, tangle, cues)
+      and leaves_time_to_flip(cues, flip_ms)
+      and are_for_different_households(invitations)
+      and are_in_order(invitations)
+      and is_quickening(invitations)
+      and is_busy(invitations, tangle))
+  claim if result is some(batch) {
+    batch.tangle == tangle
+      and batch.invitations == invitations
+      and batch.cues == cues
+      and batch.flip_ms == flip_ms
+  }
+
   is_fair = invitations.all(invitation => leads_home(Envelope(invitation, tangle), tangle, cues))
     and cues.all(cue => cue.at >= lead_in)
     and invitations.all(invitation => invitation.posted_at + tangle.feed.ms >= lead_in)
@@ -135,4 +166,11 @@ fn keeps_busy(invitations: [Invitation], tangle: Tangle) -> Bool {
   }
 
   invitations.size >= fewest_in_flight
+}
+
+// No batch asks for two things at once, or for a flip that's too quick for a person.
+pub proof fn no_flip_is_too_quick(batch: Batch, hold: Cue, release: Cue) {
+  require batch.cues.has(hold) and batch.cues.has(release)
+  require hold.is_held and not release.is_held
+  claim hold.at + 400 <= release.at or release.at + 400 <= hold.at
 }

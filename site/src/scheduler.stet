@@ -1,5 +1,5 @@
-// Searches for an order and a timing of the invitations in which no two cues clash. Nothing here
-// has to be trusted, since `Batch.checked` has the last word.
+// Searches for an order and a timing of the invitations in which no two cues clash. The search
+// doesn't have to be trusted, since `Batch.checked` has the last word.
 import random { Rng }
 import ./batch { Batch, bar_ms, ends_bar, gaps_in_bar }
 import ./cues { Cue }
@@ -24,6 +24,8 @@ const placings_per_attempt = 150
 const most_attempts = 500
 
 pub fn schedule(wedding: Wedding, shuffle: Shuffle) -> Batch {
+  claim result.tangle == wedding.layout().tangle and result.flip_ms == wedding.flip_ms
+
   tangle = wedding.layout().tangle
   households = wedding.households()
   var rng = random.stream(shuffle, Int(wedding))

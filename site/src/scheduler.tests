@@ -29,6 +29,27 @@ test "every shuffle can be won by a person who is nearly a fifth of a second out
   }
 }
 
+test "every shuffle invites the whole wedding, and its perfect run has no loop and no idle cue" {
+  set_time_limit(120s)
+  wedding = each(Wedding.all)
+  invited = Household.all[..[12, 16, 20, 24, 24][Int(wedding)]]
+  for shuffle in 0..shuffle_count {
+    var round = Round(schedule(wedding, shuffle))
+    households = round.batch.invitations.map(invitation => invitation.household)
+    expect households.sorted_by(household => Int(household)) == invited
+
+    for cue in round.batch.cues.sorted_by(cue => cue.at) {
+      round.play_perfectly(cue.at - 1)
+      expect round.envelopes.any(
+        one => one.due == cue.at and round.batch.tangle.stops[one.chute.to] is :gate(_)
+      )
+    }
+
+    round.play_perfectly(75_000)
+    expect round.envelopes.all(envelope => envelope.is_delivered() and not envelope.has_looped)
+  }
+}
+
 test "a player who flips at random always has three in flight, and sees them all land" {
   set_time_limit(120s)
   wedding = each(Wedding.all)

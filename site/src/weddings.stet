@@ -14,6 +14,13 @@ pub table Wedding | title: Str          | speed: F64 | flip_ms: FlipTime | first
   royal           | "The Royal Wedding" | 160.0      | 400               | 2500           | 1450
 }
 
+// Each wedding allows less time for a flip than the one before it.
+claim Wedding.elopement.flip_ms == 800
+
+claim every wedding: Wedding {
+  if wedding.next() is some(next) { next.flip_ms < wedding.flip_ms }
+}
+
 const layouts: List<Layout> = Wedding.all.map(wedding => Layout(sketch_of(wedding), wedding.speed))
 
 pub fn Wedding.layout(self) -> read Layout { layouts[Int(self)] }
