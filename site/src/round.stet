@@ -24,6 +24,11 @@ pub type Round {
   }
 
 pub fn Round.new(take batch: Batch) -> Round {
+  claim identical(result.batch, batch) and result.now == 0 and not result.is_held
+  claim every envelope in result.envelopes {
+    envelope == Envelope(envelope.invitation, batch.tangle)
+  }
+
   claim result.is_perfect_so_far()
 
   envelopes = batch.invitations.map(invitation => Envelope(invitation, batch.tangle))
@@ -79,8 +84,9 @@ pub fn Round.advance(edit self, until: Int) {
 // Moves the clock on to `until`, and works the lever as a perfect player would.
 pub fn Round.play_perfectly(edit self, until: Int) {
   require until >= @now
-  claim @now == until
+  claim @now == until and identical(@batch, old @batch)
   claim if old @is_perfect_so_far() { @is_perfect_so_far() }
+  claim terminates
 
   while @next_cue() is some(cue) and cue.at <= until {
     invariant @now <= until and (if old @is_perfect_so_far() { @is_perfect_so_far() })
@@ -99,11 +105,23 @@ fn Round.next_cue(self) -> Cue? {
   @batch.cues.filter(cue => cue.at > @now).min_by(cue => cue.at)
 }
 
-pub fn Round.is_over(self) -> Bool { @envelopes.all(envelope => envelope.landed_in is not none) }
+pub fn Round.is_over(self) -> Bool {
+  claim result == not (any envelope in @envelopes { envelope.landed_in is none })
 
-pub fn Round.delivered_count(self) -> Int { @envelopes.count(envelope => envelope.is_delivered()) }
+  @envelopes.all(envelope => envelope.landed_in is not none)
+}
+
+pub fn Round.delivered_count(self) -> Int {
+  claim result == @envelopes.count(one => one.landed_in == one.invitation.household.home)
+
+  @envelopes.count(envelope => envelope.is_delivered())
+}
 
 pub fn Round.astray_count(self) -> Int {
+  // Each envelope is counted once: as delivered, as astray, or as still to go.
+  claim @delivered_count() + result + @envelopes.count(one => one.landed_in is none)
+    == @envelopes.size
+
   @envelopes.count(envelope => envelope.landed_in is not none and not envelope.is_delivered())
 }
 
@@ -112,11 +130,23 @@ pub fn Round.unposted_count(self) -> Int {
 }
 
 pub fn Round.in_flight(self) -> List<Envelope> {
+  claim result == @envelopes.filter(one => one.invitation.posted_at <= @now < one.due)
+
+  // Several are in flight until the last is posted.
+  claim if any one in @envelopes { one.invitation.posted_at > @now } { result.size >= 3 }
+
   @envelopes.filter(envelope => envelope.is_in_flight(@now))
 }
 
 pub fn Round.post_in(self, mailbox: Mailbox) -> List<Envelope> {
   @envelopes.filter(envelope => envelope.landed_in == mailbox)
+}
+
+// When a batch is over, whoever opens all the mailboxes finds each envelope once.
+pub proof fn each_is_in_one_mailbox(round: Round, envelope: Envelope, mailbox: Mailbox) {
+  require round.is_over() and round.envelopes.has(envelope)
+  claim envelope.landed_in is not none
+  claim round.post_in(mailbox).count_of(envelope) == Int(envelope.landed_in == mailbox)
 }
 
 pub proof fn a_perfect_run_delivers_everything(round: Round) {
