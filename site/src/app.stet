@@ -5,7 +5,8 @@ import ./game
 import ./help { Help }
 import ./lever { Holdable, Lever }
 import ./picker { Picker }
-import ./seating { Seating, headline }
+import ./seating { Seating }
+import ./turnout { headline }
 
 view Page() {
   <main class="dark" on.keydown={press_key(event)} on.keyup={release_key(event)}>

@@ -6,26 +6,21 @@ import ./guests { Mailbox }
 import ./layout { height, width }
 import ./people { Guests, Stranger }
 import ./round { Round }
-import ./routes
-import ./turnout { Place, places_at, verdict }
+import ./turnout { Place, banquets, headline, verdict }
 import ./venue { Confetti, Venue }
 
 pub view Seating(sorted: Round) {
-  live houses = routes.houses(sorted.batch.tangle)
+  live tables = banquets(sorted)
 
   <svg class="seating" viewBox="0 0 {width} {height}" role="group" aria-label="Who turned up">
     <Venue is_cake_eaten={not sorted.post_in(:goat).is_empty()}/>
     <text class="headline" x="380" y="58">{headline(sorted)}</text>
     <text class="verdict" x="380" y="94">{verdict(sorted)}</text>
-    for index, house in @houses key house {
-      <Table house={house} places={places_at(sorted, house)} at={table_spot(index, @houses.size)}/>
+    for index, banquet in @tables {
+      <Table house={banquet.house} places={banquet.places} at={table_spot(index, @tables.size)}/>
     }
     if sorted.astray_count() == 0 { <Confetti/> }
   </svg>
-}
-
-pub fn headline(sorted: Round) -> Text {
-  "{sorted.delivered_count()} of {sorted.envelopes.size} households came"
 }
 
 // Tables stand in pairs, and an odd one goes in the middle.

@@ -7,8 +7,19 @@ pub type Sitter = invited | neighbor(Mailbox) | goose | goat | nobody
 
 pub data Place { key household: Household, sitter: Sitter }
 
+pub data Banquet { key house: Mailbox, places: List<Place> }
+
 fn sitter_for(envelope: Envelope) -> Sitter {
   claim (result == :invited) == (envelope.landed_in == envelope.invitation.household.home)
+
+  // Anyone else is there only because the invitation went to them.
+  claim match result {
+    :invited => true
+    :neighbor(house) => envelope.landed_in == house and house != :goose and house != :goat
+    :goose => envelope.landed_in == :goose
+    :goat => envelope.landed_in == :goat
+    :nobody => envelope.landed_in is none
+  }
 
   mailbox = envelope.landed_in else return :nobody
   if mailbox == envelope.home() { return :invited }
@@ -19,8 +30,40 @@ fn sitter_for(envelope: Envelope) -> Sitter {
   }
 }
 
+spec fn was_invited(household: Household, round: Round) -> Bool {
+  round.envelopes.any(envelope => envelope.invitation.household == household)
+}
+
+// The place is at its household's own table, and goes by where that household's invitation landed.
+spec fn is_true_to(place: Place, house: Mailbox, round: Round) -> Bool {
+  place.household.home == house and every envelope in round.envelopes {
+    if envelope.invitation.household == place.household {
+      place.sitter == sitter_for(envelope)
+        and (place.sitter == :invited) == (envelope.landed_in == house)
+    }
+  }
+}
+
+proof fn is_invited_once(household: Household, round: Round) {
+  claim round.envelopes.count(one => one.invitation.household == household)
+    == Int(was_invited(household, round))
+
+  prove every size in 0..=round.envelopes.size {
+    round.envelopes[..size].count(one => one.invitation.household == household)
+      == Int(round.envelopes[..size].any(one => one.invitation.household == household))
+  }
+}
+
 // The places at one house's table, in alphabetical order.
-pub fn places_at(round: Round, house: Mailbox) -> List<Place> {
+fn places_at(round: Round, house: Mailbox) -> List<Place> {
+  claim every place in result { is_true_to(place, house, round) }
+  claim every household: Household {
+    result.count(place => place.household == household)
+      == Int(household.home == house and was_invited(household, round))
+  } by {
+    is_invited_once(household, round)
+  }
+
   round.envelopes
     .filter(envelope => envelope.home() == house)
     .map(envelope => Place {
@@ -28,6 +71,43 @@ pub fn places_at(round: Round, house: Mailbox) -> List<Place> {
       sitter: sitter_for(envelope),
     })
     .sorted_by(place => place.household.surname)
+}
+
+spec fn place_count(tables: [Banquet], household: Household) -> Int {
+  tables.sum(banquet => banquet.places.count(place => place.household == household))
+}
+
+// The whole seating picture, which has a table for each house that was invited.
+pub fn banquets(round: Round) -> List<Banquet> {
+  // Each household that was invited has exactly one place, and no other household has any.
+  claim every household: Household {
+    place_count(result, household) == Int(was_invited(household, round))
+  }
+
+  claim every banquet in result {
+    not banquet.places.is_empty()
+      and every place in banquet.places { is_true_to(place, banquet.house, round) }
+  }
+
+  var tables = List<Banquet>()
+  for index, house in Mailbox.all {
+    invariant every household: Household {
+      place_count(tables, household)
+        == Int(Int(household.home) < index and was_invited(household, round))
+    }
+
+    places = places_at(round, house)
+    if not places.is_empty() { tables.push(Banquet { house, places }) }
+  }
+
+  tables
+}
+
+pub fn headline(round: Round) -> Text {
+  spec came = round.envelopes.count(envelope => sitter_for(envelope) == :invited)
+  claim result == "{came} of {round.batch.invitations.size} households came"
+
+  "{round.delivered_count()} of {round.envelopes.size} households came"
 }
 
 pub fn Place.story(self) -> Text {
