@@ -1,12 +1,28 @@
 // A game in which one lever flips every gate in a tangle of mail chutes.
 import ./board { Board }
 import ./desk { Desk, press_main_button }
+import ./frames { EveryFrame, Frames }
 import ./game
 import ./help { Help }
 import ./lever { Holdable, Lever }
 import ./picker { Picker }
+import ./round { Round }
 import ./seating { Seating }
 import ./turnout { headline }
+
+// No handler, even one that's added later, moves the clock or the lever except by way of these. The
+// last three move the lever only in a demo, or while the clock is stopped.
+claim never uses Round.advance except [game.catch_up]
+
+claim never uses Round.set_lever except [
+  game.take_hold,
+  game.let_go,
+  game.load,
+  game.sort,
+  game.pause_when_away,
+]
+
+with Frames = EveryFrame {}
 
 view Page() {
   <main class="dark" on.keydown={press_key(event)} on.keyup={release_key(event)}>

@@ -1,5 +1,6 @@
 // The state of play, and everything that the player can do to it.
 import ./batch { Batch }
+import ./frames { Frames }
 import ./round { Round }
 import ./saved
 import ./scheduler { schedule, shuffle_count }
@@ -57,13 +58,26 @@ pub fn pause() {
 
 pub fn resume() { @phase = :resuming }
 
+// The round has been moved on to the time of this stamp.
+spec fn has_caught_up(stamp: F64) -> Bool {
+  any Round.advance(_, until) returned _ { Stopwatch.run_to(_, stamp) returned (until) }
+}
+
 pub fn take_hold(grip: Grip, stamp: F64) {
+  claim before Round.set_lever(_, _) {
+    old @phase != :sorting or old @is_demo or has_caught_up(stamp)
+  }
+
   catch_up(stamp)
   @grips.add(grip)
   follow_grips()
 }
 
 pub fn let_go(grip: Grip, stamp: F64) {
+  claim before Round.set_lever(_, _) {
+    old @phase != :sorting or old @is_demo or has_caught_up(stamp)
+  }
+
   catch_up(stamp)
   @grips.swap_remove(grip)
   follow_grips()
@@ -91,7 +105,11 @@ fn catch_up(stamp: F64) {
 task sort {
   run while @phase == :sorting
 
-  while not @current.is_over() { catch_up(await Window.next_frame()) }
+  while not @current.is_over() {
+    stamp = await Window.next_frame()
+    if not Frames.is_skipped() { catch_up(stamp) }
+  }
+
   if not @is_demo { saved.record(@wedding, @current.delivered_count()) }
 
   // Let the last landing be seen.

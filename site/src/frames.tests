@@ -1,0 +1,51 @@
+import test_tabs { BrowserTab, css, wait }
+import ./playing { in_flight, letter, open_game, place_of }
+
+type FakeFrames { is_stalled: Bool = false }
+
+FakeFrames is Frames {
+  fn is_skipped(self) -> Bool { @is_stalled }
+}
+
+with test_tabs, Frames = FakeFrames {}
+
+type Hand = space | enter | mouse | finger
+
+fn move_lever(tab: BrowserTab, hand: Hand, is_held: Bool) {
+  match (hand, is_held) {
+    (:space, true) => tab.key_down("space")
+    (:space, false) => tab.key_up("space")
+    (:enter, true) => {
+      tab.focus("Lever")
+      tab.key_down("enter")
+    }
+    (:enter, false) => tab.key_up("enter")
+    (:mouse, true) => {
+      tab.hover("Lever")
+      tab.pointer_down()
+    }
+    (:mouse, false) => tab.pointer_up()
+    (:finger, true) => tab.finger_down(css(".board"), 300.0, 300.0)
+    (:finger, false) => tab.cancel_touch()
+  }
+}
+
+// The first envelope reaches the first gate at 1500 ms, and goes right if the lever is held.
+test "between two frames, a flip counts a millisecond before an arrival, and not at it" {
+  set_time_limit(120s)
+  hand = each(Hand.all)
+  ends_held = each(true, false)
+  (delay, is_in_time) = each((49ms, true), (50ms, false))
+  tab = open_game()
+  tab.click("Start sorting")
+  if not ends_held { move_lever(tab, hand, true) }
+  wait(1450ms)
+  first = letter(in_flight(tab)[0])
+
+  Frames.is_stalled = true
+  wait(delay)
+  move_lever(tab, hand, ends_held)
+  Frames.is_stalled = false
+  wait(1s)
+  expect (place_of(tab, first).x > 380.0) == (ends_held == is_in_time)
+}
