@@ -8,11 +8,13 @@ import ./lever { Holdable, Lever }
 import ./picker { Picker }
 import ./round { Round }
 import ./seating { Seating }
+import ./stopwatch { Stopwatch }
 import ./turnout { headline }
 
 // No handler, even one that's added later, moves the clock or the lever except by way of these. The
 // last three move the lever only in a demo, or while the clock is stopped.
 claim never uses Round.advance except [game.catch_up]
+claim never uses Stopwatch.note_frame except [game.sort]
 
 claim never uses Round.set_lever except [
   game.take_hold,

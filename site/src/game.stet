@@ -18,7 +18,7 @@ pub var current = Round(fresh_batch(Wedding.elopement))
 pub var phase = Phase.ready
 pub var countdown = 0
 pub var is_demo = false  // In a demo, the page plays the perfect run by itself.
-var watch = Stopwatch {}
+var watch = Stopwatch()
 var grips = Set<Grip>()
 
 pub live is_held = @current.is_held
@@ -29,7 +29,7 @@ fn fresh_batch(chosen: Wedding) -> Batch { schedule(chosen, Random.below(shuffle
 // Puts a batch in the chutes, where it waits for `start`.
 fn load(take batch: Batch) {
   @current = Round(batch)
-  @watch = Stopwatch {}
+  @watch = Stopwatch()
   @phase = :ready
   @is_demo = false
   follow_grips()
@@ -107,7 +107,9 @@ task sort {
 
   while not @current.is_over() {
     stamp = await Window.next_frame()
-    if not Frames.is_skipped() { catch_up(stamp) }
+    if Frames.is_skipped() { continue }
+    catch_up(stamp)
+    @watch.note_frame()
   }
 
   if not @is_demo { saved.record(@wedding, @current.delivered_count()) }
