@@ -1,5 +1,6 @@
 // The card beside the machine, which says how the batch is going and what to do next.
 import ./game
+import ./turnout
 
 table Command | label: Str {
   start       | "Start sorting"
@@ -24,8 +25,7 @@ table commands(phase: game.Phase, is_demo: Bool, may_move_on: Bool) -> (Command,
   :finished             | false | false => (:again, :watch)
 }
 
-live went_well = game.current.delivered_count() * 4 >= game.current.envelopes.size * 3
-live offered = commands(game.phase, game.is_demo, @went_well and game.wedding.next() is not none)
+live offered = commands(game.phase, game.is_demo, turnout.may_move_on(game.current, game.wedding))
 
 fn run(command: Command) {
   match command {

@@ -21,6 +21,14 @@ pub var is_demo = false  // In a demo, the page plays the perfect run by itself.
 var watch = Stopwatch()
 var grips = Set<Grip>()
 
+// The chutes that are drawn are the ones that are played, and the lever is the player's own.
+tested claim @current.batch.tangle == @wedding.layout().tangle
+tested claim @is_demo or @current.is_held == not @grips.is_empty()
+
+// A batch starts from the beginning, and nobody is seated until it's over.
+tested claim if @phase == :ready { @current.now == 0 }
+tested claim if @phase == :finished { @current.is_over() }
+
 pub live is_held = @current.is_held
 pub live is_running = @phase is :sorting | :resuming
 

@@ -44,6 +44,30 @@ test "a pause stops the envelopes, and they go on from there after a countdown" 
   expect 10.0 < (place_of(tab, first) - stopped_at).length() < 45.0
 }
 
+test "a pause neither loses nor gains a millisecond" {
+  (delay, goes_right) = each((499ms, true), (500ms, false))
+  tab = open_game()
+  tab.click("Start sorting")
+  wait(1s)
+  tab.click("Pause")
+  wait(5s)
+  tab.click("Carry on")
+  wait(1800ms)  // This is the countdown.
+  wait(delay)
+  tab.key_down("space")
+  wait(1s)
+  expect (place_of(tab, letter(in_flight(tab)[0])).x > 380.0) == goes_right
+}
+
+test "a second batch's clock starts from nothing" {
+  tab = open_game()
+  tab.click("Start sorting")
+  wait(5s)
+  for button in ["Pause", "Start over", "Start sorting"] { tab.click(button) }
+  wait(1500ms)
+  expect place_of(tab, letter(in_flight(tab)[0])) == Point(380, 255)
+}
+
 test "a countdown can be paused too" {
   tab = open_game()
   for button in ["Start sorting", "Pause", "Carry on", "Pause"] { tab.click(button) }

@@ -38,6 +38,17 @@ test "the best result is kept through a worse one and a reload" {
     and tab.texts(css(".perfect .name")) == ["The Elopement"]
 }
 
+test "the last wedding keeps a result of its own, and offers no next one" {
+  set_time_limit(120s)
+  tab = open_game()
+  tab.click("The Royal Wedding")
+  tab.click("Start sorting")
+  follow_hints(tab, until: () => tab.count(css(".seating")) == 1)
+  expect tab.texts(css(".best")) == ["24/24"]
+    and tab.texts(css(".perfect .name")) == ["The Royal Wedding"]
+  expect tab.texts(css(".buttons button")) == ["Sort again", "Watch a perfect run"]
+}
+
 test "saved results that can't be read don't stop the game" {
   tab = open_game()
   tab.store(:local, "results", "nonsense")

@@ -2,6 +2,7 @@
 import ./envelope { Envelope }
 import ./guests { Household, Mailbox }
 import ./round { Round }
+import ./weddings { Wedding }
 
 pub type Sitter = invited | neighbor(Mailbox) | goose | goat | nobody
 
@@ -134,4 +135,12 @@ pub fn verdict(round: Round) -> Str {
   if goats > 0 { return "Quite a day, until a goat found the cake." }
   if geese > 0 { return "Asked if anyone objected, a goose did." }
   "Nobody is going to mention the false mustache."
+}
+
+// Delivering three quarters of a batch offers the next wedding, if there is one.
+pub fn may_move_on(round: Round, wedding: Wedding) -> Bool {
+  spec missing = round.envelopes.size - round.delivered_count()
+  claim result == (wedding != :royal and round.delivered_count() >= 3 * missing)
+
+  round.delivered_count() * 4 >= round.envelopes.size * 3 and wedding.next() is not none
 }
