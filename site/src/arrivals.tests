@@ -1,6 +1,8 @@
 import ./batch { Batch }
 import ./envelope { Invitation }
 import ./samples { small_batch, small_cues, small_post, small_tangle }
+import ./scheduler { schedule, shuffle_count }
+import ./weddings { Wedding }
 
 fn needs(round: Round) -> List<(Household, Bool)> {
   upcoming(round).map(arrival => (arrival.household, arrival.cue.is_held))
@@ -29,4 +31,18 @@ test "a rescue is suggested unless it would misdirect an envelope that's on cour
   round.advance(7000)
   expect needs(round).has((:endo, true)) == (costa_arrives == 8300)
   expect needs(round).has((:costa, false))
+}
+
+test "doing what the first hint says, ten times a second, wins every shuffle of every wedding" {
+  set_time_limit(120s)
+  wedding = each(Wedding.all)
+  for shuffle in 0..shuffle_count {
+    var round = Round(schedule(wedding, shuffle))
+    while not round.is_over() {
+      if upcoming(round).first() is some(arrival) { round.set_lever(arrival.cue.is_held) }
+      round.advance(round.now + 100)
+    }
+
+    expect round.astray_count() == 0
+  }
 }

@@ -1,6 +1,6 @@
-import test_tabs { css, open_tab }
+import test_tabs { BoundingBox, css, open_tab }
 import ./guests { Household }
-import ./playing { in_flight, letter, place_of }
+import ./playing { in_flight, letter, open_game, place_of, set_lever }
 
 with test_tabs
 
@@ -31,3 +31,20 @@ test "each envelope has the seal that's on its own household's mailbox" {
   expect tab.attribute(css("{letter(surname)} .seal"), "data-house") == home
   expect tab.attribute(css("[data-mailbox={home}] .seal"), "data-house") == home
 }
+
+test "each gate's arrow points down the side that's open, which is right for a held white gate" {
+  set_time_limit(120s)
+  is_held = each(false, true)
+  tab = open_game()
+  tab.set_reduced_motion(true)
+  set_lever(tab, is_held)
+  for (gates, is_white) in [(".gate:not(.reversed)", true), (".gate.reversed", false)] {
+    arrows = tab.bounding_boxes(css("{gates} .arrow"))
+    for index, pin in tab.bounding_boxes(css("{gates} .pin")) {
+      lean = middle_x(arrows[index]) - middle_x(pin)
+      expect if is_held == is_white { lean > 2.0 } else { lean < -2.0 }
+    }
+  }
+}
+
+fn middle_x(box: BoundingBox) -> F64 { box.x + box.width / 2.0 }

@@ -1,4 +1,4 @@
-import test_tabs { css, wait }
+import test_tabs { becomes_true, css, wait }
 import ./playing { follow_hints, in_flight, letter, open_game, place_of, tally }
 
 with test_tabs
@@ -25,4 +25,19 @@ test "the hint is on the gate that the next envelope is about to reach" {
   wait(3650ms)  // The first envelope is now just short of its second gate.
   gate = place_of(tab, ".arrival:has(.hint.next)")
   expect gate.y == 405.0 and (place_of(tab, letter(in_flight(tab)[0])) - gate).length() < 60.0
+}
+
+test "the later hint is the one that comes next" {
+  set_time_limit(120s)
+  tab = open_game()
+  tab.click("Watch a perfect run")
+  var seen = Set<Text>()
+  while seen.size < 2 {
+    wait(100ms)
+    [advice] = tab.texts(css(".hint.later")) else continue
+    gate = place_of(tab, ".arrival:has(.hint.later)")
+    expect becomes_true(2s, () => place_of(tab, ".arrival:has(.hint.next)") == gate)
+    expect advice == "then {tab.texts(css(".hint.next"))[0].lower_ascii()}"
+    seen.add(advice)
+  }
 }

@@ -38,6 +38,8 @@ fn play_with_one_slip(tab: BrowserTab, surname: Str, gate_y: F64) {
   follow_hints(tab, until: () => place_of(tab, letter(surname)).y > gate_y - 30.0)
   set_lever(tab, not playing.is_held(tab))
   wait(400ms)
+  follow_hints(tab, until: () => not in_flight(tab).has(surname))
+  expect "{tab.count(css(".window.lit"))}" == tally(tab)[0]  // A stray lights no window.
   follow_hints(tab, until: () => is_seated(tab))
 }
 

@@ -20,3 +20,20 @@ test "a house has a table even if none of its households came, and one that wasn
     == [(:heart, 2), (:sun, 1)]
   expect headline(round) == "2 of 3 households came"
 }
+
+test "the verdict goes by who got the invitations" {
+  expect verdict_after([2000, 4250]) == "Not an empty chair, and not a dry eye."
+  expect verdict_after([2000, 3500, 7000, 8500]) == "Asked if anyone objected, a goose did."
+  expect verdict_after([0]) == "The couple are meeting a lot of new people."
+}
+
+fn verdict_after(flips: [Int]) -> Text {
+  var round = Round(small_batch())
+  for flip in flips {
+    round.advance(flip)
+    round.set_lever(not round.is_held)
+  }
+
+  round.advance(20_000)
+  verdict(round)
+}

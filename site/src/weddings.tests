@@ -26,3 +26,12 @@ test "every chute is drawn from its stop to the one that it leads to" {
     }
   }
 }
+
+test "a gate's left chute sets off to the left, and its right one to the right" {
+  plan = each(Wedding.all).layout()
+  for index, stop in plan.tangle.stops {
+    :gate(one) = stop else continue
+    expect plan.curves[one.left.id].at(0.1).x < plan.places[index].x
+    expect plan.curves[one.right.id].at(0.1).x > plan.places[index].x
+  }
+}
