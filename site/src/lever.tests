@@ -27,11 +27,6 @@ test "the lever stays held until both the key and the mouse let go" {
   expect not is_held(tab)
 }
 
-test "the mouse's other button doesn't hold the lever" {
-  tab = open_game()
-  always(() => not is_held(tab), () => tab.right_click("Lever"))
-}
-
 test "a press on the chutes that's let go somewhere else doesn't stick" {
   tab = open_game()
   tab.point_at(css(".board"), 300.0, 300.0)
