@@ -29,35 +29,60 @@ The browser remembers your settings, and your best result at each wedding.
 ### Proved, whatever the player does
 
 - The lever throws every gate, and a reversed gate goes the other way.
-- An envelope takes the side that its gate is on at the millisecond that it arrives. A later flip
-  doesn't turn it back, and it makes no difference how time is cut into frames.
-- Every envelope lands in exactly one mailbox. None is lost, copied, or left circling for ever.
+- An envelope spends exactly each chute's time in it, and none at a stop.
+- It takes the side that its gate is on at the millisecond that it arrives. An earlier or a later
+  flip doesn't turn it, and it makes no difference how time is cut into frames.
+- Every envelope lands in exactly one mailbox, after one loop at most. None is lost, copied, or left
+  circling for ever.
 - At least three envelopes are in flight, from the start until the last is posted.
 - A player who has the lever right at each of the batch's cues delivers everything, whatever they do
   in between. A cue is an instant at which an envelope on the perfect run reaches a gate.
-- A household counts as having come exactly when its invitation landed at its own house.
+- Each invited household has exactly one place in the seating plan, at its own house's table, and
+  no other household has any. It sits there exactly when its invitation landed at its own house.
+  Otherwise whoever got the invitation does.
+- The delivered and astray counts, and the picture's headline, go by where the envelopes landed.
+- While the player is sorting, a press or a release first moves the envelopes on to the time of its
+  own stamp, even between two frames. This proof relies on Stet's experimental model of a page.
+- The clock never goes back, and never gets over a tenth of a second past the last frame.
+- The next wedding is earned exactly when three quarters were delivered, unless it was the last.
+
+These proofs stop at the values that the views are given, and at the stamps that the handlers pass
+on. None says what's drawn, or that the clock keeps pace with real time.
 
 ### Checked on every batch
 
-A search proposes each batch, and a check accepts or refuses it. It's proved that in any batch that
-it accepts:
+A search proposes each batch, and a check accepts or refuses it as the page runs. It's proved that in
+any batch that it accepts:
 
 - The cues lead every envelope home, so a perfect run exists.
 - Two cues that need a flip between them are at least 400 ms apart, and none comes in the first
-  second. The earlier weddings allow longer, up to 800 ms.
+  second. Each earlier wedding allows longer, up to 800 ms.
 - Each envelope is for a different household.
-- The post quickens. Counting back from the end in groups of four gaps, each group is quicker than
-  the one before it. Single gaps are uneven, to leave room for the flips.
+- The post quickens. Counting back from the end in groups of four gaps, each whole group is quicker
+  than the one before it. Single gaps are uneven, to leave room for the flips.
+
+It's also proved that the check refuses only a batch that breaks one of its rules, and that a
+wedding's batch is for that wedding's tangle.
 
 ### Only tested
 
 - That the search finds a batch. Each wedding has 100 shuffles, and a test wins all 500 while being
-  199 ms early or late on every flip.
-- That keys, pointers and the browser's clock reach the rules correctly, and that pausing works.
-- The hints, the tallies, the saved results, and what's drawn, including the seating picture.
+  199 ms early or late on every flip. In each, the whole wedding is invited, the perfect run has no
+  loop, and no cue is idle.
+- That keys, the mouse and a finger reach the rules with the right time, to the millisecond. The test
+  browser draws a frame at each step, so these tests skip frames by way of the Frames port.
+- That the clock keeps time, and that pausing, starting over and Enter work.
+- That following the hints wins all 500 shuffles.
+- The saved results, and what's drawn: the chutes, the gates' arrows, the tallies and the seating
+  picture.
+- After every event in every page test: that the tangle on show is the one being played, that the
+  lever follows the player's grip, and that nobody is seated before the batch is over.
 
-Tests play the sounds, but don't check what's heard. Nor do they time a flip that falls between two
-frames, since the test browser draws a frame at each step.
+### Not checked
+
+- What's heard. Tests only play the sounds.
+- That going to another window pauses the game, and that only the mouse's main button holds the
+  lever. The test browser can't show either, though hiding the tab is tested.
 
 ## Where the brief was silent
 
@@ -68,7 +93,7 @@ frames, since the test browser draws a frame at each step.
   that needs the opposite. The hints then favor the one that's still on course.
 - A flip in the very millisecond of an arrival is too late. One that the browser reports after a
   later frame counts from that frame.
-- If the page stalls for over a tenth of a second, the envelopes wait for it.
+- If the page stalls for over a tenth of a second, the envelopes wait for it, even if a key is held.
 - Space never presses a button, so that a late flip can't dismiss the seating picture.
 - Every wedding is open from the start. Delivering three quarters of a batch offers the next one.
 
@@ -78,9 +103,9 @@ It's all in site/src, with each file's tests and styles beside it.
 
 | Part | Files |
 |-|-|
-| The proved rules | tangle, envelope, cues, batch, round |
-| Other plain logic | guests, weddings, layout, curve, routes, scheduler, arrivals, turnout, stopwatch |
-| State | game, saved, sound |
+| The proved rules | tangle, envelope, cues, batch, round, turnout, stopwatch |
+| Other plain logic | guests, weddings, layout, curve, routes, scheduler, arrivals |
+| State | game, frames, saved, sound |
 | The post room | board, machine, post, hints, mailboxes, emblems, animals |
 | The wedding | seating, venue, people |
 | The controls | app, lever, desk, picker, help |
