@@ -15,6 +15,12 @@ test "the arrivals that are near come in order, with what each needs" {
   expect needs(round) == [(:endo, true), (:bloom, false)]
 }
 
+test "an envelope's second gate is hinted ahead of another envelope's first, if it comes sooner" {
+  var round = Round(small_batch())
+  round.play_perfectly(2950)
+  expect needs(round) == [(:endo, true), (:endo, true), (:bloom, false)]
+}
+
 test "a rescue is suggested unless it would misdirect an envelope that's on course" {
   costa_arrives = each(8299, 8300)
   post = small_post + [Invitation { household: :costa, posted_at: i32(costa_arrives - 5000) }]
