@@ -1,7 +1,7 @@
 import ./batch { Batch }
 import ./envelope { Invitation }
 import ./samples { small_batch, small_cues, small_post, small_tangle }
-import ./scheduler { schedule, shuffle_count }
+import ./scheduler { Shuffle, schedule, shuffle_count }
 import ./weddings { Wedding }
 
 fn needs(round: Round) -> List<(Household, Bool)> {
@@ -39,16 +39,57 @@ test "a rescue is suggested unless it would misdirect an envelope that's on cour
   expect needs(round).has((:costa, false))
 }
 
+// Plays a tenth of a second, by the first hint or else against it.
+fn follow_hint(edit round: Round, slips: Bool = false) {
+  if upcoming(round).first() is some(arrival) { round.set_lever(arrival.cue.is_held != slips) }
+  round.advance(round.now + 100)
+}
+
 test "doing what the first hint says, ten times a second, wins every shuffle of every wedding" {
   set_time_limit(120s)
   wedding = each(Wedding.all)
   for shuffle in 0..shuffle_count {
     var round = Round(schedule(wedding, shuffle))
-    while not round.is_over() {
-      if upcoming(round).first() is some(arrival) { round.set_lever(arrival.cue.is_held) }
-      round.advance(round.now + 100)
-    }
+    while not round.is_over() { follow_hint(edit round) }
 
     expect round.astray_count() == 0
+  }
+}
+
+test "all through every perfect run, the hints are exactly the cues that are coming" {
+  set_time_limit(120s)
+  wedding = each(Wedding.all)
+  for shuffle in 0..shuffle_count {
+    var round = Round(schedule(wedding, shuffle))
+    cues = round.batch.cues.sorted_by(cue => cue.at)
+    while not round.is_over() {
+      coming = cues.filter(cue => round.now < cue.at <= round.now + 1600)
+      expect upcoming(round).map(arrival => arrival.cue) == coming
+      round.play_perfectly(round.now + 100)
+    }
+  }
+}
+
+// The player does the opposite of the hint for half a second, once for each of these times.
+type SlipTime = Int where 0 <= it < 45_000
+
+test "after any slips, the hints lose no envelope that's on course" (
+  wedding: Wedding,
+  shuffle: Shuffle,
+  slips: List<SlipTime>,
+) {
+  var round = Round(schedule(wedding, shuffle))
+  while slips.any(slip => round.now < slip + 500) {
+    follow_hint(edit round, slips: slips.any(slip => slip <= round.now < slip + 500))
+  }
+
+  // An envelope is on course if the perfect run would have it in the same place.
+  var perfect = Round(round.batch)
+  perfect.play_perfectly(round.now)
+  were_on_course = round.envelopes.map(envelope => perfect.envelopes.has(envelope))
+  while not round.is_over() { follow_hint(edit round) }
+
+  for index, envelope in round.envelopes {
+    expect envelope.is_delivered() or not were_on_course[index]
   }
 }
