@@ -1,31 +1,25 @@
 // Which envelopes are about to reach a gate, and what they need of the lever.
-import ./cues { Cue }
-import ./guests { Household }
 import ./round { Round }
-import ./routes
+import ./routes { Arrival, arrivals_ahead }
 
 pub const warning_ms = 1600
 
 // A rescue that needs a quicker flip than this would only cost another envelope.
 const quickest_rescue = 300
 
-pub data Arrival { key household: Household, gate: Int, cue: Cue }
-
-// The soonest comes first.
+// The soonest comes first. An envelope may reach two gates before another reaches one.
 pub fn upcoming(round: Round) -> List<Arrival> {
-  all = next_arrivals(round)
-  all
-    .filter(
-      arrival => arrival.cue.at - round.now <= warning_ms and is_worth_it(arrival, all, round)
-    )
-    .sorted_by(arrival => arrival.cue.at)
-}
+  ways = round.in_flight().map(envelope => arrivals_ahead(envelope, round.batch.tangle))
+  all = ways.flatten()
+  var near = List<Arrival>()
+  for way in ways {
+    for arrival in way {
+      if arrival.cue.at - round.now > warning_ms or not is_worth_it(arrival, all, round) { break }
+      near.push(arrival)
+    }
+  }
 
-fn next_arrivals(round: Round) -> List<Arrival> {
-  round.in_flight().filter_map(envelope => {
-    cue = Cue { at: envelope.due, is_held: try routes.wants_held(envelope, round.batch.tangle) }
-    some(Arrival { household: envelope.invitation.household, gate: envelope.chute.to, cue })
-  })
+  near.sorted_by(arrival => arrival.cue.at)
 }
 
 // An envelope that has left the perfect run gives way to those that are still on it.

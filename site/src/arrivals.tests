@@ -1,5 +1,7 @@
 import ./batch { Batch }
+import ./cues { Cue }
 import ./envelope { Invitation }
+import ./guests { Household }
 import ./samples { small_batch, small_cues, small_post, small_tangle }
 import ./scheduler { Shuffle, schedule, shuffle_count }
 import ./weddings { Wedding }

@@ -41,3 +41,13 @@ test "the later hint is the one that comes next" {
     seen.add(advice)
   }
 }
+
+test "a gate gets no ring until the envelope has passed the one before it" {
+  tab = open_game()
+  tab.click("The Royal Wedding")
+  tab.click("Watch a perfect run")
+  wait(1450ms)  // The first envelope is just short of the first gate.
+  expect tab.count(css(".arrival")) == 2 and tab.count(css(".arrival circle")) == 1
+  expect place_of(tab, ".arrival:has(circle)").y == 255.0
+  expect place_of(tab, ".arrival:has(.hint.later)").y == 335.0
+}

@@ -1,7 +1,11 @@
 // Finding the way through a tangle.
+import ./cues { Cue }
 import ./envelope { Envelope }
-import ./guests { Mailbox }
+import ./guests { Household, Mailbox }
 import ./tangle { Tangle }
+
+// An envelope reaching a gate, with what it needs there. `is_nearest` is true of its next gate.
+pub data Arrival { household: Household, gate: Int, cue: Cue, is_nearest: Bool }
 
 // The mailboxes that a stop leads to without a loop, from its leftmost branch to its rightmost.
 pub fn mailboxes_below(tangle: Tangle, stop: Int) -> List<Mailbox> {
@@ -34,4 +38,22 @@ pub fn wants_held(envelope: Envelope, tangle: Tangle) -> Bool? {
   if when_held.any(mailbox => not mailbox.is_house()) { return true }
   if when_released.any(mailbox => not mailbox.is_house()) { return false }
   none
+}
+
+// The gates ahead of an envelope that gets what it wants, as far as a mailbox or a spring.
+pub fn arrivals_ahead(start: Envelope, tangle: Tangle) -> List<Arrival> {
+  proved require start.is_in(tangle)
+
+  var envelope = start, ahead = List<Arrival>()
+  while wants_held(envelope, tangle) is some(is_held) {
+    ahead.push(Arrival {
+      household: envelope.invitation.household,
+      gate: envelope.chute.to,
+      cue: Cue { at: envelope.due, is_held },
+      is_nearest: ahead.is_empty(),
+    })
+    envelope = envelope.past_stop(tangle, is_held)
+  }
+
+  ahead
 }

@@ -114,11 +114,5 @@ fn Search.would_quicken(self, time: Int) -> Bool {
 
 // What the lever has to do for this invitation to go straight home.
 fn cues_for(invitation: Invitation, tangle: Tangle) -> List<Cue> {
-  var envelope = Envelope(invitation, tangle), needed = List<Cue>()
-  while routes.wants_held(envelope, tangle) is some(is_held) {
-    needed.push(Cue { at: envelope.due, is_held })
-    envelope = envelope.past_stop(tangle, is_held)
-  }
-
-  needed
+  routes.arrivals_ahead(Envelope(invitation, tangle), tangle).map(arrival => arrival.cue)
 }
