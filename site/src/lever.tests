@@ -67,3 +67,13 @@ test "a finger that's on the chutes when the seating picture replaces them doesn
   tab.click("Sort again")
   expect not is_held(tab)
 }
+
+test "a mouse that's on the lever when a batch ends goes on holding it" {
+  set_time_limit(120s)
+  tab = open_game()
+  tab.click("Start sorting")
+  tab.hover("Lever")
+  tab.pointer_down()
+  wait(65s)
+  expect tab.is_visible("Sort again") and is_held(tab)
+}
