@@ -1,5 +1,5 @@
-import test_tabs { BrowserTab, css, wait }
-import ./playing { in_flight, letter, open_game, place_of }
+import test_tabs { wait }
+import ./playing { Hand, in_flight, letter, move_lever, open_game, place_of }
 
 type FakeFrames { is_stalled: Bool = false }
 
@@ -8,27 +8,6 @@ FakeFrames is Frames {
 }
 
 with test_tabs, Frames = FakeFrames {}
-
-type Hand = space | enter | mouse | finger
-
-fn move_lever(tab: BrowserTab, hand: Hand, is_held: Bool) {
-  match (hand, is_held) {
-    (:space, true) => tab.key_down("space")
-    (:space, false) => tab.key_up("space")
-    (:enter, true) => {
-      tab.focus("Lever")
-      tab.key_down("enter")
-    }
-    (:enter, false) => tab.key_up("enter")
-    (:mouse, true) => {
-      tab.hover("Lever")
-      tab.pointer_down()
-    }
-    (:mouse, false) => tab.pointer_up()
-    (:finger, true) => tab.finger_down(css(".board"), 300.0, 300.0)
-    (:finger, false) => tab.cancel_touch()
-  }
-}
 
 // The first envelope reaches the first gate at 1500 ms, and goes right if the lever is held.
 test "between two frames, a flip counts a millisecond before an arrival, and not at it" {

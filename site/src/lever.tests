@@ -1,5 +1,5 @@
-import test_tabs { css, wait }
-import ./playing { is_held, open_game }
+import test_tabs { BrowserTab, css, wait }
+import ./playing { Hand, is_held, move_lever, open_game }
 
 with test_tabs
 
@@ -76,4 +76,34 @@ test "a mouse that's on the lever when a batch ends goes on holding it" {
   tab.pointer_down()
   wait(65s)
   expect tab.is_visible("Sort again") and is_held(tab)
+}
+
+// Presses a button without disturbing the hand that's on the lever.
+fn press_with_other_hand(tab: BrowserTab, hand: Hand, button: Str) {
+  if hand is :space | :enter { tab.click(button) } else { tab.press_in(button, "enter") }
+}
+
+test "every kind of hold lasts through every phase, until it's let go or the chutes go from under it" {
+  set_time_limit(120s)
+  hand = each(Hand.all)
+  tab = open_game()
+  move_lever(tab, hand, true)
+  for button in [
+    "Watch a perfect run", "My turn", "Start sorting", "Pause", "Start over", "The Elopement",
+    "Start sorting", "Pause", "Carry on",
+  ] {
+    press_with_other_hand(tab, hand, button)
+    expect is_held(tab) or button == "Watch a perfect run"
+  }
+
+  wait(30s)
+  expect is_held(tab)
+  wait(35s)
+  expect tab.count(css(".seating")) == 1
+  is_still_held = hand is not :mouse_on_chutes | :finger_on_chutes
+  expect is_held(tab) == is_still_held
+  press_with_other_hand(tab, hand, "The Castle")
+  expect is_held(tab) == is_still_held
+  move_lever(tab, hand, false)
+  expect not is_held(tab)
 }

@@ -40,6 +40,30 @@ pub fn set_lever(tab: BrowserTab, wants_held: Bool) {
   if wants_held { tab.key_down("space") } else { tab.key_up("space") }
 }
 
+// All the ways to hold the lever.
+pub type Hand = space | enter | mouse_on_lever | mouse_on_chutes | finger_on_lever | finger_on_chutes
+
+pub fn move_lever(tab: BrowserTab, hand: Hand, is_held: Bool) {
+  match (hand, is_held) {
+    (:space, true) => tab.key_down("space")
+    (:space, false) => tab.key_up("space")
+    (:enter, true) => {
+      tab.focus("Lever")
+      tab.key_down("enter")
+    }
+    (:enter, false) => tab.key_up("enter")
+    (:mouse_on_lever | :mouse_on_chutes, true) => {
+      tab.hover(if hand == :mouse_on_lever { "Lever" } else { css(".board") })
+      tab.pointer_down()
+    }
+    (:mouse_on_lever | :mouse_on_chutes, false) => tab.pointer_up()
+    (:finger_on_lever, true) => tab.finger_down("Lever", 50.0, 50.0)
+    (:finger_on_lever, false) => tab.finger_up()
+    (:finger_on_chutes, true) => tab.finger_down(css(".board"), 300.0, 300.0)
+    (:finger_on_chutes, false) => tab.cancel_touch()
+  }
+}
+
 // Plays as someone who glances at the hints five times a second.
 pub fn follow_hints(tab: BrowserTab, until: fn() -> Bool) {
   while not until() {
