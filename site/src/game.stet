@@ -10,8 +10,11 @@ import ./weddings { Wedding }
 
 pub type Phase = ready | sorting | paused | resuming | finished
 
+// What a mouse or a finger can press on.
+pub type Surface = lever | chutes
+
 // The lever is held for as long as any key or pointer has a grip on it.
-pub type Grip = key(Text) | pointer(Int)
+pub type Grip = key(Text) | pointer(Surface, id: Int)
 
 pub var wedding = Wedding.elopement
 pub var current = Round(fresh_batch(Wedding.elopement))
@@ -127,7 +130,7 @@ task sort {
   @phase = :finished
 
   // The chutes are gone now, and can't report that a finger has left them.
-  @grips.retain(grip => grip is :key(_))
+  @grips.retain(grip => grip is not :pointer(:chutes, _))
   follow_grips()
 }
 

@@ -1,15 +1,19 @@
 // The one lever.
-import ./game
+import ./game { Surface }
 
 // Pressing anywhere in this holds the lever.
-pub view Holdable(children: view(), ...div) {
+pub view Holdable(surface: Surface, children: view(), ...div) {
   <div
     ...
-    on.pointerdown={if event.button == 0 { game.take_hold(:pointer(event.id), event.time_stamp) }}
+    on.pointerdown={
+      if event.button == 0 {
+        game.take_hold(:pointer(surface, event.id), event.time_stamp)
+      }
+    }
     // With this handler, the element keeps a pointer that slides off it.
     on.pointermove={}
-    on.pointerup={game.let_go(:pointer(event.id), event.time_stamp)}
-    on.pointercancel={game.let_go(:pointer(event.id), event.time_stamp)}
+    on.pointerup={game.let_go(:pointer(surface, event.id), event.time_stamp)}
+    on.pointercancel={game.let_go(:pointer(surface, event.id), event.time_stamp)}
     on.contextmenu={event.prevent_default()}
   >
     children()
@@ -17,7 +21,7 @@ pub view Holdable(children: view(), ...div) {
 }
 
 pub view Lever() {
-  <Holdable class="lever-mount">
+  <Holdable surface={:lever} class="lever-mount">
     <button
       class="plain lever"
       aria-label="Lever"
