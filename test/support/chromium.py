@@ -1,0 +1,127 @@
+"""Opens the built site in Chromium, for what a page test's browser can't do."""
+import functools
+import http.server
+import json
+import os
+import shutil
+import subprocess
+import sys
+import tempfile
+import threading
+import time
+from contextlib import contextmanager
+
+BUTTON_BITS = {"left": 1, "right": 2, "middle": 4}
+
+
+class Tab:
+    """One tab, driven by the DevTools protocol over the browser's pipes."""
+
+    def __init__(self, browser):
+        self.browser, self.last_id, self.unread, self.session = browser, 0, b"", {}
+        self.pointer, self.buttons_down = (0, 0), set()
+        target = self.call("Target.createTarget", url="about:blank")["targetId"]
+        self.session = self.call("Target.attachToTarget", targetId=target, flatten=True)
+        self.call(
+            "Emulation.setDeviceMetricsOverride",
+            width=1280, height=800, deviceScaleFactor=1, mobile=False,
+        )
+
+    def call(self, method, **params):
+        self.last_id += 1
+        request = {"id": self.last_id, "method": method, "params": params, **self.session}
+        self.browser.stdin.write(json.dumps(request).encode() + b"\0")
+        self.browser.stdin.flush()
+        while (reply := self.read()).get("id") != self.last_id:
+            pass
+        assert "error" not in reply, reply
+        return reply["result"]
+
+    def read(self):
+        while b"\0" not in self.unread:
+            more = self.browser.stdout.read1()
+            assert more, "Chromium has quit"
+            self.unread += more
+        message, self.unread = self.unread.split(b"\0", 1)
+        return json.loads(message)
+
+    def run(self, script):
+        reply = self.call(
+            "Runtime.evaluate", expression=script, returnByValue=True, awaitPromise=True
+        )
+        assert "exceptionDetails" not in reply, reply
+        return reply["result"].get("value")
+
+    def wait_until(self, condition):
+        deadline = time.monotonic() + 120
+        while not self.run(f"Boolean({condition})"):
+            assert time.monotonic() < deadline, f"never came true: {condition}"
+            time.sleep(0.05)
+
+    def let_it_draw(self):
+        self.run("new Promise(done => requestAnimationFrame(() => requestAnimationFrame(done)))")
+
+    def is_held(self):
+        return self.run("document.querySelector('.lever').ariaPressed") == "true"
+
+    def hover(self, selector):
+        box = self.run(f"document.querySelector({selector!r}).getBoundingClientRect().toJSON()")
+        self.pointer = (box["x"] + box["width"] / 2, box["y"] + box["height"] / 2)
+        self.send_mouse("mouseMoved", min(self.buttons_down, default="none"))
+
+    def toggle(self, button):
+        """Presses a mouse button that's up, or releases one that's down."""
+        self.buttons_down ^= {button}
+        self.send_mouse("mousePressed" if button in self.buttons_down else "mouseReleased", button)
+
+    def send_mouse(self, kind, button):
+        x, y = self.pointer
+        buttons = sum(BUTTON_BITS[down] for down in self.buttons_down)
+        self.call(
+            "Input.dispatchMouseEvent",
+            type=kind, x=x, y=y, button=button, buttons=buttons, clickCount=1,
+        )
+        self.let_it_draw()
+
+
+class QuietHandler(http.server.SimpleHTTPRequestHandler):
+    def log_message(self, *_):
+        pass
+
+
+def find_chromium():
+    names = [os.environ.get("CHROME"), os.environ.get("CHROME_PATH")]
+    names += ["chromium", "chromium-browser", "google-chrome"]
+    for name in filter(None, names):
+        if path := shutil.which(name):
+            return path
+    with open(os.environ["SKIP_FILE"], "w") as reason:
+        reason.write("Chromium wasn't found")
+    sys.exit(0)
+
+
+@contextmanager
+def open_game():
+    command = [find_chromium(), "--headless", "--mute-audio", "--remote-debugging-pipe"]
+    if os.environ.get("STET_NO_BROWSER_SANDBOX") == "1":
+        command.append("--no-sandbox")
+
+    handler = functools.partial(QuietHandler, directory=os.environ["SITE"])
+    server = http.server.ThreadingHTTPServer(("127.0.0.1", 0), handler)
+    threading.Thread(target=server.serve_forever, daemon=True).start()
+
+    # Chromium takes its commands on descriptor 3, and answers on 4.
+    with_pipes = ["sh", "-c", 'exec "$@" 3<&0 4>&1 </dev/null >/dev/null 2>&1', "sh"]
+    with tempfile.TemporaryDirectory(ignore_cleanup_errors=True) as profile:
+        command.append(f"--user-data-dir={profile}")
+        browser = subprocess.Popen(
+            with_pipes + command, stdin=subprocess.PIPE, stdout=subprocess.PIPE
+        )
+        try:
+            tab = Tab(browser)
+            tab.call("Page.navigate", url=f"http://127.0.0.1:{server.server_port}/")
+            tab.wait_until("document.querySelector('.lever')")
+            yield tab
+        finally:
+            browser.terminate()
+            browser.wait()
