@@ -1,19 +1,45 @@
 // The one lever.
+import browser
 import ./game { Surface }
+
+const main_button = 0
+
+fn is_main_button_down(event: PointerEvent) -> Bool {
+  mouse =
+    browser.event_of(event.handle)?.as<MouseEvent>() else panic("a pointer event is a mouse event")
+  mouse.buttons & 1 == 1
+}
 
 // Pressing anywhere in this holds the lever.
 pub view Holdable(surface: Surface, children: view(), ...div) {
+  // The pointers that went down here, which the element keeps even if they slide off it.
+  var kept = Set<Int>()
+
+  fn hold(event: PointerEvent) {
+    game.take_hold(:pointer(surface, event.id), event.time_stamp)
+  }
+
+  fn release(event: PointerEvent) { game.let_go(:pointer(surface, event.id), event.time_stamp) }
+
+  fn lose(event: PointerEvent) {
+    @kept.swap_remove(event.id)
+    release(event)
+  }
+
   <div
     ...
     on.pointerdown={
-      if event.button == 0 {
-        game.take_hold(:pointer(surface, event.id), event.time_stamp)
-      }
+      @kept.add(event.id)
+      if event.button == main_button { hold(event) }
     }
-    // With this handler, the element keeps a pointer that slides off it.
-    on.pointermove={}
-    on.pointerup={game.let_go(:pointer(surface, event.id), event.time_stamp)}
-    on.pointercancel={game.let_go(:pointer(surface, event.id), event.time_stamp)}
+    // While another of a mouse's buttons is down, a press or a release of the main one is a move.
+    on.pointermove={
+      if event.button != main_button { return }
+      if is_main_button_down(event) { hold(event) } else { release(event) }
+    }
+    on.pointerleave={if not @kept.has(event.id) { release(event) }}
+    on.pointerup={lose(event)}
+    on.pointercancel={lose(event)}
     on.contextmenu={event.prevent_default()}
   >
     children()

@@ -41,7 +41,13 @@ pub fn set_lever(tab: BrowserTab, wants_held: Bool) {
 }
 
 // All the ways to hold the lever.
-pub type Hand = space | enter | mouse_on_lever | mouse_on_chutes | finger_on_lever | finger_on_chutes
+pub type Hand =
+  | space
+  | enter
+  | mouse_on_lever
+  | mouse_on_chutes
+  | finger_on_lever
+  | finger_on_chutes
 
 pub fn move_lever(tab: BrowserTab, hand: Hand, is_held: Bool) {
   match (hand, is_held) {

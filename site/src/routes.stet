@@ -52,6 +52,7 @@ pub fn arrivals_ahead(start: Envelope, tangle: Tangle) -> List<Arrival> {
       cue: Cue { at: envelope.due, is_held },
       is_nearest: ahead.is_empty(),
     })
+
     envelope = envelope.past_stop(tangle, is_held)
   }
 
