@@ -38,6 +38,13 @@ test "a batch doesn't quicken unless its last four gaps take less time than the 
   expect keeps_quickening(invitations) == (last == 7999)
 }
 
+test "a batch doesn't quicken if it slows down after its first three gaps" {
+  last = each(6999, 7000)
+  times = [0, 1000, 2000, 3000, 4000, 5000, 6000, last]
+  invitations = times.map(time => Invitation { household: :abara, posted_at: i32(time) })
+  expect keeps_quickening(invitations) == (last == 6999)
+}
+
 test "a batch is refused if it invites a household twice" {
   expect is_accepted_with([(:finch, 1000)])
   expect not is_accepted_with([(:endo, 1000)])
