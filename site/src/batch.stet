@@ -65,13 +65,13 @@ spec fn are_in_order(invitations: [Invitation]) -> Bool {
   }
 }
 
-// Counting back from the end in bars of four gaps, each bar takes less time to post than the one
-// before it.
+// Counting back from the end in bars of four gaps, each bar's average gap is shorter than that of
+// the bar before it. The first bar has whatever gaps are left, so every gap is in one.
 spec fn is_quickening(invitations: [Invitation]) -> Bool {
-  every end in 8..invitations.size {
+  every end in 5..invitations.size {
     if end % 4 == (invitations.size - 1) % 4 {
-      invitations[end].posted_at - invitations[end - 4].posted_at
-        < invitations[end - 4].posted_at - invitations[end - 8].posted_at
+      (invitations[end].posted_at - invitations[end - 4].posted_at) * min(end - 4, 4)
+        < (invitations[end - 4].posted_at - invitations[max(end - 8, 0)].posted_at) * 4
     }
   }
 }
