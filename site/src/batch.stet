@@ -87,10 +87,15 @@ pub spec fn is_busy(invitations: [Invitation], tangle: Tangle) -> Bool {
 
 pub fn ends_bar(index: Size, count: Size) -> Bool { (count - 1 - index) % gaps_in_bar == 0 }
 
-pub fn bar_ms(invitations: [Invitation], end: Int) -> Int {
-  require gaps_in_bar <= end < invitations.size
+// Whether a whole bar that begins at `start`, and ends at this time, is quicker than the one
+// before.
+pub fn is_quicker_bar(invitations: [Invitation], start: Int, ends_at: Int) -> Bool {
+  require 0 < start < invitations.size
 
-  Int(invitations[end].posted_at) - invitations[end - gaps_in_bar].posted_at
+  gaps_before = min(start, gaps_in_bar)
+  starts_at = Int(invitations[start].posted_at)
+  ms_before = starts_at - invitations[start - gaps_before].posted_at
+  (ends_at - starts_at) * gaps_before < ms_before * gaps_in_bar
 }
 
 // Returns none if the proposal breaks any of a batch's claims.
@@ -145,9 +150,11 @@ fn keeps_quickening(invitations: [Invitation]) -> Bool {
     if invitations[index - 1].posted_at >= invitations[index].posted_at { return false }
   }
 
-  for index in 2 * gaps_in_bar..invitations.size {
+  for index in gaps_in_bar + 1..invitations.size {
     if not ends_bar(index, invitations.size) { continue }
-    if bar_ms(invitations, index) >= bar_ms(invitations, index - gaps_in_bar) { return false }
+    if not is_quicker_bar(invitations, index - gaps_in_bar, invitations[index].posted_at) {
+      return false
+    }
   }
 
   true

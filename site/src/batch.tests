@@ -33,7 +33,7 @@ test "a batch is refused if a cue is wrong or missing" {
 
 test "a batch doesn't quicken unless its last four gaps take less time than the four before" {
   last = each(7999, 8000)
-  times = [-300, 0, 500, 2000, 3000, 4000, 5500, 6000, 7000, last]
+  times = [-1500, 0, 500, 2000, 3000, 4000, 5500, 6000, 7000, last]
   invitations = times.map(time => Invitation { household: :abara, posted_at: i32(time) })
   expect keeps_quickening(invitations) == (last == 7999)
 }

@@ -1,7 +1,7 @@
 // Searches for an order and a timing of the invitations in which no two cues clash. The search
 // doesn't have to be trusted, since `Batch.checked` has the last word.
 import random { Rng }
-import ./batch { Batch, bar_ms, ends_bar, gaps_in_bar }
+import ./batch { Batch, ends_bar, gaps_in_bar, is_quicker_bar }
 import ./cues { Cue }
 import ./envelope { Envelope, Invitation }
 import ./guests { Household, Mailbox }
@@ -107,9 +107,8 @@ fn Search.times_to_try(self) -> List<Int> {
 
 fn Search.would_quicken(self, time: Int) -> Bool {
   index = @invitations.size
-  if index < 2 * gaps_in_bar or not ends_bar(index, @count) { return true }
-  bar_start = index - gaps_in_bar
-  time - @invitations[bar_start].posted_at < bar_ms(@invitations, bar_start)
+  if index <= gaps_in_bar or not ends_bar(index, @count) { return true }
+  is_quicker_bar(@invitations, index - gaps_in_bar, time)
 }
 
 // What the lever has to do for this invitation to go straight home.
