@@ -53,6 +53,7 @@ test "a slip at the last gate puts a stranger in that household's place" {
   expect tab.name_of(css(".missed"))
     == "A stranger from Leaf Lodge came instead of the Endo household."
   expect tab.count(css(".place[data-for=endo] .disguise")) == 1
+  expect tab.count(css(".place[data-for=endo] .seal[data-house=leaf]")) == 1
 }
 
 // This slips on the last invitation, since an earlier one may come back level with another.
