@@ -1,4 +1,5 @@
 import test_tabs { BrowserTab, css, wait }
+import ./guests { Household, Mailbox }
 import ./playing { follow_hints, in_flight, letter, open_game, place_of, set_lever, tally }
 
 with test_tabs
@@ -65,4 +66,32 @@ test "a slip into a loop can be put right" {
   play_with_one_slip(tab, in_flight(tab).reversed()[0], 405.0)
   expect tally(tab) == ["12", "0", "0"]
   expect tab.texts(css(".verdict")) == ["Everyone came, even if the post took the scenic route."]
+}
+
+test "whatever a place's tooltip says is also drawn there, and not just as a color" {
+  set_time_limit(120s)
+  tab = open_game()
+  tab.click("The Royal Wedding")
+  tab.click("Start sorting")
+  while not is_seated(tab) {
+    set_lever(tab, not playing.is_held(tab))
+    wait(1100ms)
+  }
+
+  var kinds_seen = Set<Text>()
+  for household in Household.all {
+    place = ".place[data-for={household.name}]"
+    instead = tab.texts(css("{place} .instead")).join("")
+    sender = Mailbox.all.first_where(
+      house => tab.count(css("{place} .seal[data-house={house.name}]")) == 1
+    )
+
+    who = if sender is some(house) { "{instead} from {house.title}" } else { instead }
+    party = "the {tab.texts(css("{place} .surname"))[0]} household"
+    drawn = if who == "" { "{party} came." } else { "{who} came instead of {party}." }
+    expect tab.name_of(css(place)).lower_ascii() == drawn.lower_ascii()
+    kinds_seen.add(instead)
+  }
+
+  expect kinds_seen.size == 4
 }
