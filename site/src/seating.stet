@@ -60,7 +60,10 @@ view Setting(place: Place, x: Int) {
     />
     match place.sitter {
       :invited => <Guests look={@look} clothes={place.household.home.color}/>
-      :neighbor(house) => <Stranger look={@look} clothes={house.color}/>
+      :neighbor(house) => {
+        <Stranger look={@look} clothes={house.color}/>
+        <Seal house={house} radius={11.0} x={19.0} y={-17.0}/>
+      }
       :goose => <g transform="translate(-19 0)"><Goose/></g>
       :goat => <g transform="translate(-19 0)"><Goat/></g>
       :nobody => {}
