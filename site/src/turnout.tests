@@ -1,4 +1,5 @@
 import ./samples { small_batch }
+import ./scheduler { schedule }
 
 test "a place goes to whoever got its invitation" {
   var round = Round(small_batch())
@@ -36,4 +37,17 @@ fn verdict_after(flips: [Int]) -> Text {
 
   round.advance(20_000)
   verdict(round)
+}
+
+// The last envelope meets the same lever at every gate, which takes it round a loop to an animal.
+test "one animal among the guests gets a line of its own" {
+  (is_held, line) = each(
+    (false, "Asked if anyone objected, a goose did."),
+    (true, "Quite a day, until a goat found the cake."),
+  )
+  var round = Round(schedule(:elopement, 0))
+  round.play_perfectly(round.envelopes[11].due - 1)
+  round.set_lever(is_held)
+  round.advance(round.now + 30_000)
+  expect verdict(round) == line
 }

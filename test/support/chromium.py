@@ -69,6 +69,11 @@ class Tab:
         self.pointer = (box["x"] + box["width"] / 2, box["y"] + box["height"] / 2)
         self.send_mouse("mouseMoved", min(self.buttons_down, default="none"))
 
+    def click(self, selector):
+        self.hover(selector)
+        self.toggle("left")
+        self.toggle("left")
+
     def toggle(self, button):
         """Presses a mouse button that's up, or releases one that's down."""
         self.buttons_down ^= {button}
