@@ -12,6 +12,19 @@ only been tried in Chromium.
     stet test --thorough --scripts    # runs the tests, some of them in Chromium
     stet release                      # writes the site to site/dist
 
+## Questions for the owner
+
+- **Should every second chance be one that a person can take?** Only the perfect run is scheduled, so
+  an envelope often comes back from a loop level with one that needs the opposite. After a slip at
+  the first gate, a rescue that leaves 400 ms for each flip exists for 61% of envelopes at the
+  Elopement, 28% at the Village Hall, 17% at the Garden Party, and about 10% at the last two. The
+  scheduler could leave room for rescues, but the post would have to come more slowly.
+- **Should choosing a wedding take a pause first, as Start over does?** Today one tap on any wedding,
+  even the current one, throws away the batch in play. On a phone those buttons are just above the
+  chutes. They could be disabled while the envelopes are falling.
+- **Should the lever fit on the smallest phones?** At 375 by 553 it's below the window's edge, and the
+  player presses on the chutes. Fitting it in would make the chutes smaller.
+
 ## Playing
 
 - **Hold Space,** or press on the lever or the chutes. White gates swing right, and black ones, which
@@ -21,6 +34,7 @@ only been tried in Chromium.
 - **Escape** pauses, and so does leaving the window.
 - **Watch a perfect run** has the page play your batch, and then you can try the same one.
 - **Hints** say what the next two gates need. Turn them off for a harder game.
+- In the seating picture, the seal beside a stranger is that of the house that got the invitation.
 
 The browser remembers your settings, and your best result at each wedding.
 
@@ -44,7 +58,8 @@ The browser remembers your settings, and your best result at each wedding.
 - While the player is sorting, a press or a release first moves the envelopes on to the time of its
   own stamp, even between two frames. This proof relies on Stet's experimental model of a page.
 - The clock never goes back, and never gets over a tenth of a second past the last frame.
-- The next wedding is earned exactly when three quarters were delivered, unless it was the last.
+- The next wedding is earned exactly when at least three quarters were delivered, unless it was the
+  last.
 
 These proofs stop at the values that the views are given, and at the stamps that the handlers pass
 on. None says what's drawn, or that the clock keeps pace with real time.
@@ -58,8 +73,9 @@ any batch that it accepts:
 - Two cues that need a flip between them are at least 400 ms apart, and none comes in the first
   second. Each earlier wedding allows longer, up to 800 ms.
 - Each envelope is for a different household.
-- The post quickens. Counting back from the end in groups of four gaps, each whole group is quicker
-  than the one before it. Single gaps are uneven, to leave room for the flips.
+- The post quickens. Counting back from the end in groups of four gaps, each group's average gap is
+  shorter than that of the group before it, even the short group at the start. Nothing says by how
+  much. Single gaps are uneven, to leave room for the flips.
 
 It's also proved that the check refuses only a batch that breaks one of its rules, and that a
 wedding's batch is for that wedding's tangle.
@@ -72,7 +88,12 @@ wedding's batch is for that wedding's tangle.
 - That keys, the mouse and a finger reach the rules with the right time, to the millisecond. The test
   browser draws a frame at each step, so these tests skip frames by way of the Frames port.
 - That the clock keeps time, and that pausing, starting over and Enter work.
-- That following the hints wins all 500 shuffles.
+- That each kind of hold lasts through every phase of the game, and that the mouse's main button holds
+  the lever, whatever its other buttons do.
+- That hiding the tab, or losing the focus to another window, pauses the game.
+- That following the hints wins all 500 shuffles, and that on a perfect run they're exactly the coming
+  cues. After random slips, they lose no envelope that's still on course.
+- That a flip, a delivery and a stray each start their own sound, unless Sound is off.
 - The saved results, and what's drawn: the chutes, the gates' arrows, the tallies and the seating
   picture.
 - After every event in every page test: that the tangle on show is the one being played, that the
@@ -80,9 +101,7 @@ wedding's batch is for that wedding's tangle.
 
 ### Not checked
 
-- What's heard. Tests only play the sounds.
-- That going to another window pauses the game, and that only the mouse's main button holds the
-  lever. The test browser can't show either, though hiding the tab is tested.
+- The sounds' pitch and loudness, and waking them on a phone that has suspended them.
 
 ## Where the brief was silent
 
@@ -94,12 +113,14 @@ wedding's batch is for that wedding's tangle.
 - A flip in the very millisecond of an arrival is too late. One that the browser reports after a
   later frame counts from that frame.
 - If the page stalls for over a tenth of a second, the envelopes wait for it, even if a key is held.
+- A press on the chutes ends when the seating picture replaces them. Any other hold goes on.
 - Space never presses a button, so that a late flip can't dismiss the seating picture.
 - Every wedding is open from the start. Delivering three quarters of a batch offers the next one.
 
 ## The code
 
-It's all in site/src, with each file's tests and styles beside it.
+It's all in site/src, with each file's tests and styles beside it. The scripts in test/ drive the built
+site in Chromium, for what a page test can't do, and need Python 3.10 or later.
 
 | Part | Files |
 |-|-|
