@@ -1,5 +1,5 @@
 import test_tabs { becomes_true, css, wait }
-import ./playing { follow_hints, open_game, tally }
+import ./playing { follow_hints, is_held, open_game, press_on, tally }
 
 with test_tabs
 
@@ -22,6 +22,27 @@ test "choosing a wedding in mid-batch loads its tangle, ready to start" {
   wait(6s)
   tab.click("The Elopement")
   expect tab.count(css(".gate")) == 4 and tab.count(css(".letter")) == 3
+}
+
+test "a stray press on a wedding leaves the batch running, and the keys working" {
+  set_time_limit(120s)
+  tab = open_game()
+  tab.click("Start sorting")
+  follow_hints(tab, until: () => tally(tab)[0] == "8")
+  playing.set_lever(tab, false)
+  for title in ["The Elopement", "The Castle"] {
+    press_on(tab, title)
+    expect tally(tab) == ["8", "0", "4"] and tab.is_disabled(title)
+  }
+
+  expect tab.texts(css("[aria-current=true] .name")) == ["The Elopement"]
+  tab.key_down("space")
+  expect is_held(tab)
+  expect becomes_true(10s, () => tally(tab)[2] == "3")
+  tab.press("escape")
+  expect tab.is_visible("Paused")
+  tab.press("enter")
+  expect tab.is_visible("Ready in 3")
 }
 
 test "the best result is kept through a worse one and a reload" {

@@ -35,6 +35,13 @@ pub fn place_of(tab: BrowserTab, selector: Str) -> Point {
   Point(numbers[0], numbers[1])
 }
 
+// Unlike `click`, this doesn't ask first whether the target is enabled.
+pub fn press_on(tab: BrowserTab, target: Str) {
+  tab.hover(target)
+  tab.pointer_down()
+  tab.pointer_up()
+}
+
 pub fn set_lever(tab: BrowserTab, wants_held: Bool) {
   if wants_held == is_held(tab) { return }
   if wants_held { tab.key_down("space") } else { tab.key_up("space") }
