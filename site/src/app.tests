@@ -1,4 +1,5 @@
-import test_tabs { css, open_tab }
+import test_tabs { BrowserTab, css, open_tab, wait }
+import ./playing { open_game }
 
 with test_tabs
 
@@ -13,6 +14,51 @@ test "the chutes, the buttons and the lever fit on the screen together" {
   for index, part in parts {
     expect part.y + part.height <= F64(height)
     expect not parts[..index].any(other => other.overlaps(part))
+  }
+}
+
+type Press = mouse | finger | keyboard
+
+// Presses the page's nth control or surface. The keyboard gets to its control by Tab.
+fn press_nth(tab: BrowserTab, press: Press, index: Int) {
+  box = tab.bounding_boxes(pressable())[index]
+  (x, y) = (box.x + box.width / 2.0, box.y + box.height / 2.0)
+  match press {
+    :mouse => {
+      tab.point_at(css("main"), x, y)
+      tab.pointer_down()
+      tab.pointer_up()
+    }
+    :finger => {
+      tab.finger_down(css("main"), x, y)
+      tab.finger_up()
+    }
+    :keyboard => {
+      tab.focus("Sound")
+      for _ in 0..index { tab.press("shift+tab") }
+      tab.press("enter")
+    }
+  }
+}
+
+fn pressable() -> Text { css("button, a, h1, .stage") }
+
+test "no single press throws away the player's batch, while it's sorted or counted back in" {
+  set_time_limit(120s)
+  press = each(Press.all)
+  is_counting_in = each(false, true)
+  tab = open_game()
+  tab.click("Start sorting")
+  wait(3s)
+  for index in 0..tab.count(pressable()) {
+    tab.press("escape")
+    tab.click("Carry on")
+    if not is_counting_in { wait(2s) }
+    press_nth(tab, press, index)
+
+    // A new batch would have 9 to post, and be waiting to start.
+    expect tab.texts(css(".waiting")) != ["9"]
+    expect tab.texts(css("#main-button")) is ["Pause"] | ["Carry on"]
   }
 }
 
