@@ -19,9 +19,6 @@ only been tried in Chromium.
   the first gate, a rescue that leaves 400 ms for each flip exists for 61% of envelopes at the
   Elopement, 28% at the Village Hall, 17% at the Garden Party, and about 10% at the last two. The
   scheduler could leave room for rescues, but the post would have to come more slowly.
-- **Should choosing a wedding take a pause first, as Start over does?** Today one tap on any wedding,
-  even the current one, throws away the batch in play. On a phone those buttons are just above the
-  chutes. They could be disabled while the envelopes are falling.
 - **Should the lever fit on the smallest phones?** At 375 by 553 it's below the window's edge, and the
   player presses on the chutes. Fitting it in would make the chutes smaller.
 
@@ -32,6 +29,8 @@ only been tried in Chromium.
 - **Follow the ribbons.** A chute carries the color of each house that it leads to.
 - **Enter** presses the main button, unless you've tabbed to another control.
 - **Escape** pauses, and so does leaving the window.
+- **Pause first to start over, or to choose a wedding.** Those buttons are disabled while your own
+  batch is running, countdown included, until the seating picture appears.
 - **Watch a perfect run** has the page play your batch, and then you can try the same one.
 - **Hints** say what the next two gates need. Turn them off for a harder game.
 - In the seating picture, the seal beside a stranger is that of the house that got the invitation.
@@ -88,6 +87,7 @@ wedding's batch is for that wedding's tangle.
 - That keys, the mouse and a finger reach the rules with the right time, to the millisecond. The test
   browser draws a frame at each step, so these tests skip frames by way of the Frames port.
 - That the clock keeps time, and that pausing, starting over and Enter work.
+- That no single press, by mouse, finger or keyboard, throws away your batch while it's running.
 - That each kind of hold lasts through every phase of the game, and that the mouse's main button holds
   the lever, whatever its other buttons do.
 - That hiding the tab, or losing the focus to another window, pauses the game.

@@ -1,5 +1,5 @@
 import test_tabs { BrowserTab, css, open_tab, wait }
-import ./playing { open_game }
+import ./playing { click_in, open_game, tap_in }
 
 with test_tabs
 
@@ -19,23 +19,15 @@ test "the chutes, the buttons and the lever fit on the screen together" {
 
 type Press = mouse | finger | keyboard
 
-// Presses the page's nth control or surface. The keyboard gets to its control by Tab.
+// Presses the page's nth control or surface. Tab stops short of leaving the page, which would
+// pause.
 fn press_nth(tab: BrowserTab, press: Press, index: Int) {
-  box = tab.bounding_boxes(pressable())[index]
-  (x, y) = (box.x + box.width / 2.0, box.y + box.height / 2.0)
   match press {
-    :mouse => {
-      tab.point_at(css("main"), x, y)
-      tab.pointer_down()
-      tab.pointer_up()
-    }
-    :finger => {
-      tab.finger_down(css("main"), x, y)
-      tab.finger_up()
-    }
+    :mouse => click_in(tab, tab.bounding_boxes(pressable())[index])
+    :finger => tap_in(tab, tab.bounding_boxes(pressable())[index])
     :keyboard => {
       tab.focus("Sound")
-      for _ in 0..index { tab.press("shift+tab") }
+      for _ in 0..index % tab.count(css("button:enabled, a")) { tab.press("shift+tab") }
       tab.press("enter")
     }
   }

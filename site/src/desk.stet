@@ -52,9 +52,7 @@ pub view Desk() {
       <button id="main-button" class="primary" autofocus on.click={press_main_button()}>
         {@offered.0.label}
       </button>
-      <button disabled={@offered.1 == :start_over and game.is_running} on.click={run(@offered.1)}>
-        {@offered.1.label}
-      </button>
+      <button disabled={game.is_batch_locked} on.click={run(@offered.1)}>{@offered.1.label}</button>
     </div>
   </section>
 }

@@ -35,6 +35,9 @@ tested claim if @phase == :finished { @current.is_over() }
 pub live is_held = @current.is_held
 pub live is_running = @phase is :sorting | :resuming
 
+// Throwing away the player's batch takes a pause first, so that a stray tap can't do it.
+pub live is_batch_locked = @is_running and not @is_demo
+
 fn fresh_batch(chosen: Wedding) -> Batch { schedule(chosen, Random.below(shuffle_count)) }
 
 // Puts a batch in the chutes, where it waits for `start`.

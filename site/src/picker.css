@@ -12,13 +12,17 @@ button {
   color: var(--paper);
 }
 
-button:hover { background: var(--wall); }
+button:enabled:hover { background: var(--wall); }
 button[aria-current="true"] { border-color: var(--brass); background: var(--wall); }
 button :global(svg) { flex: none; color: var(--brass); }
 .name { flex: 1; font: 1.05rem var(--font-heading); text-align: start; }
 .best { color: #c4d6d2; font-size: 0.8rem; }
 .best:empty { display: none; }
 .perfect .best { color: #ffcf40; font-weight: 700; }
+
+/* Only the icon and the name fade, so that the current wedding's mark and the results stay clear. */
+button:disabled { opacity: 1; }
+button:disabled :global(svg), button:disabled .name { opacity: 0.45; }
 
 @media (max-width: 1099px) {
   .picker { grid-template-columns: repeat(5, 1fr); }

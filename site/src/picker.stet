@@ -20,6 +20,7 @@ view Choice(wedding: Wedding) {
     aria-label={wedding.title}
     aria-describedby="best-{wedding.name}"
     aria-current={wedding == game.wedding}
+    disabled={game.is_batch_locked}
     on.click={
       game.choose(wedding)
       Window.focus("main-button")

@@ -1,9 +1,11 @@
-import test_tabs { becomes_true, css, wait }
-import ./playing { follow_hints, is_held, open_game, press_on, tally }
+import test_tabs { BrowserTab, becomes_true, css, wait }
+import ./playing { click_in, follow_hints, is_held, open_game, tally }
 
 with test_tabs
 
-test "choosing a wedding in mid-batch loads its tangle, ready to start" {
+fn disabled_count(tab: BrowserTab) -> Int { tab.count(css(".picker button:disabled")) }
+
+test "choosing a wedding during a pause loads its tangle, ready to start" {
   (title, gates, invited) = each(
     ("The Village Hall", 5, "16"),
     ("The Garden Party", 6, "20"),
@@ -13,6 +15,7 @@ test "choosing a wedding in mid-batch loads its tangle, ready to start" {
   tab = open_game()
   tab.click("Start sorting")
   wait(5s)
+  tab.click("Pause")
   tab.click(title)
   wait(10s)
   expect tab.texts(css(".desk h2")) == [title] and tab.count(css(".gate")) == gates
@@ -20,6 +23,7 @@ test "choosing a wedding in mid-batch loads its tangle, ready to start" {
 
   tab.press("enter")
   wait(6s)
+  tab.press("escape")
   tab.click("The Elopement")
   expect tab.count(css(".gate")) == 4 and tab.count(css(".letter")) == 3
 }
@@ -31,7 +35,7 @@ test "a stray press on a wedding leaves the batch running, and the keys working"
   follow_hints(tab, until: () => tally(tab)[0] == "8")
   playing.set_lever(tab, false)
   for title in ["The Elopement", "The Castle"] {
-    press_on(tab, title)
+    click_in(tab, tab.bounding_box(title))
     expect tally(tab) == ["8", "0", "4"] and tab.is_disabled(title)
   }
 
@@ -43,6 +47,39 @@ test "a stray press on a wedding leaves the batch running, and the keys working"
   expect tab.is_visible("Paused")
   tab.press("enter")
   expect tab.is_visible("Ready in 3")
+}
+
+test "the weddings are disabled during the countdown, and enabled during a pause" {
+  tab = open_game()
+  expect disabled_count(tab) == 0
+  for (button, disabled) in [("Start sorting", 5), ("Pause", 0), ("Carry on", 5), ("Pause", 0)] {
+    tab.click(button)
+    expect disabled_count(tab) == disabled
+    expect tab.is_visible("Ready in 3") == (button == "Carry on")
+  }
+
+  tab.click("The Castle")
+  expect tab.is_visible("Start sorting") and tally(tab) == ["0", "0", "24"]
+}
+
+test "the weddings stay disabled after the last landing, until the seating picture appears" {
+  set_time_limit(120s)
+  tab = open_game()
+  tab.click("Start sorting")
+  expect becomes_true(70s, () => tally(tab)[2] == "0")
+  wait(800ms)
+  expect tab.count(css(".seating")) == 0 and disabled_count(tab) == 5
+  wait(200ms)
+  expect tab.count(css(".seating")) == 1 and disabled_count(tab) == 0
+}
+
+test "a wedding can be chosen in the middle of a perfect run" {
+  tab = open_game()
+  tab.click("Watch a perfect run")
+  wait(5s)
+  tab.click("The Village Hall")
+  expect tab.is_visible("Start sorting") and tally(tab) == ["0", "0", "16"]
+  expect tab.is_visible("Released")
 }
 
 test "the best result is kept through a worse one and a reload" {

@@ -1,5 +1,5 @@
 // Helpers for the page tests. They know only what the page shows.
-import test_tabs { BrowserTab, css, open_tab, wait }
+import test_tabs { BoundingBox, BrowserTab, css, open_tab, wait }
 import ./curve { Point }
 
 // Sound needs a real browser, which is slower, so most tests turn it off.
@@ -35,11 +35,17 @@ pub fn place_of(tab: BrowserTab, selector: Str) -> Point {
   Point(numbers[0], numbers[1])
 }
 
-// Unlike `click`, this doesn't ask first whether the target is enabled.
-pub fn press_on(tab: BrowserTab, target: Str) {
-  tab.hover(target)
+// These press whatever is in the middle of a box, where `click` and `tap` would wait for a disabled
+// control.
+pub fn click_in(tab: BrowserTab, box: BoundingBox) {
+  tab.point_at(css("main"), box.x + box.width / 2.0, box.y + box.height / 2.0)
   tab.pointer_down()
   tab.pointer_up()
+}
+
+pub fn tap_in(tab: BrowserTab, box: BoundingBox) {
+  tab.finger_down(css("main"), box.x + box.width / 2.0, box.y + box.height / 2.0)
+  tab.finger_up()
 }
 
 pub fn set_lever(tab: BrowserTab, wants_held: Bool) {
