@@ -25,6 +25,25 @@ test "the player can cut a perfect run short, and gets the lever back released" 
   expect not is_held(tab) and tab.is_focused("Start sorting")
 }
 
+test "the lever is the player's again at the seating picture of a perfect run that ended held" {
+  set_time_limit(120s)
+  tab = open_game()
+  first_few = in_flight(tab)
+  tab.click("Watch a perfect run")
+  expect becomes_true(70s, () => tally(tab) == ["12", "0", "0"]) and tab.is_visible("Held")
+  wait(1s)
+  expect tab.count(css(".seating")) == 1 and tab.is_visible("Released")
+  tab.key_down("space")
+  expect tab.is_visible("Held")
+  tab.key_up("space")
+  expect tab.is_visible("Released")
+
+  expect tab.texts(css(".buttons button")) == ["My turn", "Watch a perfect run"]
+  expect tab.texts(css(".best")).is_empty()
+  tab.click("My turn")
+  expect in_flight(tab) == first_few and tally(tab) == ["0", "0", "12"]
+}
+
 test "a good result leads on to the next wedding" {
   set_time_limit(120s)
   tab = open_game()
