@@ -24,9 +24,12 @@ pub var is_demo = false  // In a demo, the page plays the perfect run by itself.
 var watch = Stopwatch()
 var grips = Set<Grip>()
 
-// The chutes that are drawn are the ones that are played, and the lever is the player's own.
+// The chutes that are drawn are the ones that are played.
 tested claim @current.batch.tangle == @wedding.layout().tangle
-tested claim @is_demo or @current.is_held == not @grips.is_empty()
+
+// The lever is the player's own, except in the course of a demo.
+tested claim (@is_demo and @phase is :sorting | :paused | :resuming)
+  or @current.is_held == not @grips.is_empty()
 
 // A batch starts from the beginning, and nobody is seated until it's over.
 tested claim if @phase == :ready { @current.now == 0 }

@@ -1,5 +1,5 @@
-import test_tabs { BrowserTab, css, wait }
-import ./playing { Hand, is_held, move_lever, open_game }
+import test_tabs { BrowserTab, becomes_true, css, wait }
+import ./playing { Hand, is_held, move_lever, open_game, tally }
 
 with test_tabs
 
@@ -104,6 +104,22 @@ test "every kind of hold lasts through every phase, until it's let go or the chu
   expect is_held(tab) == is_still_held
   press_with_other_hand(tab, hand, "The Castle")
   expect is_held(tab) == is_still_held
+  move_lever(tab, hand, false)
+  expect not is_held(tab)
+}
+
+test "a hold that begins during a perfect run doesn't spoil it, and takes over at the picture" {
+  set_time_limit(120s)
+  hand = each(Hand.all)
+  tab = open_game()
+  tab.click("The Elopement")  // The perfect run of this second batch ends with the lever released.
+  tab.click("Watch a perfect run")
+  wait(15s)
+  move_lever(tab, hand, true)
+  expect becomes_true(55s, () => tally(tab) == ["12", "0", "0"]) and not is_held(tab)
+  wait(1s)
+  expect tab.count(css(".seating")) == 1
+  expect is_held(tab) == (hand is not :mouse_on_chutes | :finger_on_chutes)
   move_lever(tab, hand, false)
   expect not is_held(tab)
 }
