@@ -31,7 +31,8 @@ only been tried in Chromium.
 - **Escape** pauses, and so does leaving the window.
 - **Pause first to start over, or to choose a wedding.** Those buttons are disabled while your own
   batch is running, countdown included, until the seating picture appears.
-- **Watch a perfect run** has the page play your batch, and then you can try the same one.
+- **Watch a perfect run** has the page play your batch, and then you can try the same one. The lever
+  is yours again as soon as the seating picture appears.
 - **Hints** say what the next two gates need. Turn them off for a harder game.
 - In the seating picture, the seal beside a stranger is that of the house that got the invitation.
 
@@ -97,7 +98,8 @@ wedding's batch is for that wedding's tangle.
 - The saved results, and what's drawn: the chutes, the gates' arrows, the tallies and the seating
   picture.
 - After every event in every page test: that the tangle on show is the one being played, that the
-  lever follows the player's grip, and that nobody is seated before the batch is over.
+  lever follows the player's grip except in the course of a watched perfect run, and that nobody is
+  seated before the batch is over.
 
 ### Not checked
 

@@ -102,7 +102,8 @@ pub fn let_go(grip: Grip, stamp: F64) {
 
 fn follow_grips() {
   is_gripped = not @grips.is_empty()
-  if @is_demo or is_gripped == @current.is_held { return }
+  is_page_playing = @is_demo and @phase != :finished
+  if is_page_playing or is_gripped == @current.is_held { return }
   @current.set_lever(is_gripped)
   sound.clack(is_gripped)
 }
