@@ -74,8 +74,8 @@ any batch that it accepts:
   second. Each earlier wedding allows longer, up to 800 ms.
 - Each envelope is for a different household.
 - The post quickens. Counting back from the end in groups of four gaps, each group's average gap is
-  shorter than that of the group before it, even the short group at the start. Nothing says by how
-  much. Single gaps are uneven, to leave room for the flips.
+  shorter than that of the group before it, even the short group at the start. By how much is only
+  tested (below). Single gaps are uneven, to leave room for the flips.
 
 It's also proved that the check refuses only a batch that breaks one of its rules, and that a
 wedding's batch is for that wedding's tangle.
@@ -85,6 +85,8 @@ wedding's batch is for that wedding's tangle.
 - That the search finds a batch. Each wedding has 100 shuffles, and a test wins all 500 while being
   199 ms early or late on every flip. In each, the whole wedding is invited, the perfect run has no
   loop, and no cue is idle.
+- That every batch ends at least a tenth quicker than it began: the last four gaps between invitations
+  average at most nine tenths of what the first three average. A test measures all 500.
 - That keys, the mouse and a finger reach the rules with the right time, to the millisecond. The test
   browser draws a frame at each step, so these tests skip frames by way of the Frames port.
 - That the clock keeps time, and that pausing, starting over and Enter work.

@@ -50,6 +50,19 @@ test "every shuffle invites the whole wedding, and its perfect run has no loop a
   }
 }
 
+// This isn't left to `Batch.checked`, since the search could then hide a wedding's flat pace by
+// trying again until a batch scraped through.
+test "every shuffle quickens enough: its last four gaps average at most 9/10 of its first three" {
+  set_time_limit(120s)
+  wedding = each(Wedding.all)
+  for shuffle in 0..shuffle_count {
+    times = schedule(wedding, shuffle).invitations.map(invitation => Int(invitation.posted_at))
+    first_three = times[3] - times[0]
+    last_four = times[times.size - 1] - times[times.size - 5]
+    expect 10 * 3 * last_four <= 9 * 4 * first_three
+  }
+}
+
 test "a player who flips at random always has three in flight, and sees them all land" {
   set_time_limit(120s)
   wedding = each(Wedding.all)
