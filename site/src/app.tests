@@ -5,7 +5,16 @@ with test_tabs
 
 test "the chutes, the buttons and the lever fit on the screen together" {
   set_time_limit(120s)
-  (width, height) = each((390, 740), (844, 390), (820, 1100), (1280, 800), (1920, 1000))
+  (width, height) = each(
+    (375, 553),
+    (360, 640),
+    (390, 664),
+    (390, 740),
+    (844, 390),
+    (820, 1100),
+    (1280, 800),
+    (1920, 1000),
+  )
   tab = open_tab("/")
   tab.resize(width, height)
   expect not tab.overflows_horizontally(css("html"))
