@@ -1,29 +1,91 @@
-import test_tabs { BrowserTab, css, open_tab, wait }
+import test_tabs { BrowserTab, css, open_blank_tab, open_tab, wait }
 import ./playing { click_in, open_game, tap_in }
 
 with test_tabs
 
-test "the chutes, the buttons and the lever fit on the screen together" {
-  set_time_limit(120s)
-  (width, height) = each(
-    (375, 553),
-    (360, 640),
-    (390, 664),
-    (390, 740),
-    (844, 390),
-    (820, 1100),
-    (1280, 800),
-    (1920, 1000),
-  )
-  tab = open_tab("/")
+// Resizes the window, and expects all that a player needs to be wholly in it, with no overlap.
+fn expect_to_fit(tab: BrowserTab, width: Int, height: Int) {
   tab.resize(width, height)
   expect not tab.overflows_horizontally(css("html"))
 
-  parts = tab.bounding_boxes(css(".picker, .board, .desk, .lever"))
-  for index, part in parts {
-    expect part.y + part.height <= F64(height)
-    expect not parts[..index].any(other => other.overlaps(part))
+  panels = tab.bounding_boxes(css(".picker, .stage, .desk, .lever"))
+  parts = tab.bounding_boxes(css(".picker button, .desk h2, .tally div, .buttons button, .words"))
+  expect panels.size == 4 and parts.size == 12
+  for boxes in [panels, parts] {
+    for index, box in boxes {
+      expect box.x >= 0.0 and box.x + box.width <= F64(width)
+      expect box.y >= 0.0 and box.y + box.height <= F64(height)
+      expect not boxes[..index].any(other => other.overlaps(box))
+    }
   }
+
+  expect tab.bounding_box("Lever").height >= 44.0
+}
+
+test "the chutes, the buttons and the lever fit on the screen together" {
+  set_time_limit(120s)
+  (width, height) = each((390, 740), (844, 390), (820, 1100), (1280, 800), (1920, 1000))
+  expect_to_fit(open_tab("/"), width, height)
+}
+
+// The card's buttons are taller on a touch screen, and the lever's words are longer without one.
+fn open_with_results(has_touch: Bool) -> BrowserTab {
+  tab = open_blank_tab()
+  if has_touch { tab.add_touch_screen() }
+  tab.visit("/")
+  tab.click("Sound")
+  tab.store(
+    :local,
+    "results",
+    `{"best": {"elopement": 12, "village": 16, "garden": 20, "castle": 24, "royal": 24}}`,
+  )
+  tab.reload()
+  tab.set_frame_rate(10)
+  tab
+}
+
+fn expect_to_fit_phones(tab: BrowserTab) {
+  for (width, height, chutes_width) in [(375, 553, 300.0), (360, 640, 344.0), (390, 664, 374.0)] {
+    expect_to_fit(tab, width, height)
+    expect tab.bounding_box(css(".board, .seating")).width >= chutes_width
+    expect tab.count(css(".best")) == 5 and not tab.overflows_horizontally(css(".picker"))
+    expect tab.is_visible("Released") and tab.has_text(css(".words"), "here or on the chutes")
+    expect tab.count(css(".lever .arm")) == 1
+  }
+}
+
+test "an ordinary phone shows everything in every phase, and keeps its chutes wide" {
+  set_time_limit(120s)
+  wedding = each("The Elopement", "The Royal Wedding")
+  tab = open_with_results(has_touch: each(true, false))
+  for button in [wedding, "Start sorting", "Pause", "Carry on"] {
+    tab.click(button)
+    expect_to_fit_phones(tab)
+  }
+
+  wait(70s)
+  expect tab.count(css(".seating")) == 1
+  expect_to_fit_phones(tab)
+}
+
+test "everything fits in any upright window from 553 pixels high" {
+  set_time_limit(120s)
+  tab = open_with_results(has_touch: each(true, false))
+  width = each(320, 360, 375, 390, 430, 540)
+  tab.click("The Royal Wedding")
+  for height in 553..=760 by 9 {
+    expect_to_fit(tab, width, height)
+    expect tab.bounding_box(css(".board")).width >= 300.0
+  }
+}
+
+test "a window that's just tall enough keeps the full-size lever and chutes" {
+  set_time_limit(120s)
+  (width, height, has_touch) = each((360, 675, false), (390, 707, false), (390, 719, true))
+  tab = open_with_results(has_touch)
+  expect_to_fit(tab, width, height)
+  expect tab.bounding_box("Lever").height > 90.0
+  expect tab.bounding_box(css(".board")).width == F64(width - 16)
 }
 
 type Press = mouse | finger | keyboard
