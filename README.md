@@ -19,8 +19,6 @@ only been tried in Chromium.
   the first gate, a rescue that leaves 400 ms for each flip exists for 61% of envelopes at the
   Elopement, 28% at the Village Hall, 17% at the Garden Party, and about 10% at the last two. The
   scheduler could leave room for rescues, but the post would have to come more slowly.
-- **Should the lever fit on the smallest phones?** At 375 by 553 it's below the window's edge, and the
-  player presses on the chutes. Fitting it in would make the chutes smaller.
 
 ## Playing
 
@@ -37,6 +35,11 @@ only been tried in Chromium.
 - In the seating picture, the seal beside a stranger is that of the house that got the invitation.
 
 The browser remembers your settings, and your best result at each wedding.
+
+On a phone, the weddings, the chutes, the card and the lever show together, down to a window 553
+pixels high. Where that takes more room than there is, the title, the card and the lever's panel get
+smaller. Next the title moves down to the help, which may be below the edge. Only then do the chutes
+shrink, to no less than 300 pixels wide.
 
 ## The rules
 
@@ -99,6 +102,8 @@ wedding's batch is for that wedding's tangle.
 - That a flip, a delivery and a stray each start their own sound, unless Sound is off.
 - The saved results, and what's drawn: the chutes, the gates' arrows, the tallies and the seating
   picture.
+- That everything fits, with no overlap and with a lever at least 44 pixels high: in every phase at
+  375 by 553, 360 by 640 and 390 by 664, and before the start in a range of other windows.
 - After every event in every page test: that the tangle on show is the one being played, that the
   lever follows the player's grip except in the course of a watched perfect run, and that nobody is
   seated before the batch is over.

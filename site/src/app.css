@@ -72,3 +72,34 @@ h1 em { display: inline-block; color: var(--brass); }
       / minmax(0, max(24rem, (100svh - 21rem) * 0.927));
   }
 }
+
+/* An upright window is short if it can't hold the board and the 19rem or so of full-size panels, whose
+   buttons are taller on a touch screen. The card and the lever ask for the container of that name. */
+@media (orientation: portrait) and (max-height: calc(min(100vw - 1rem, 24rem) / 0.927 + 18.97rem)),
+  (orientation: portrait) and (pointer: coarse) and (max-height: calc(min(100vw - 1rem, 24rem) / 0.927 + 19.7rem)) {
+  main {
+    --panels-height: 14.5rem;
+    container: short / inline-size;
+    grid-template-columns: minmax(0, 24rem);
+    align-content: start;
+    gap: 0.375rem;
+    padding-top: 0.25rem;
+  }
+
+  h1 { font-size: 1.1rem; }
+
+  .stage {
+    justify-self: center;
+    width: min(100%, max(300px, (100svh - var(--panels-height)) * 0.927));
+  }
+
+  /* The title gives up its place before the board has to shrink, and heads the help instead. */
+  @media (max-height: 39.5rem) {
+    main {
+      --panels-height: 13rem;
+      grid-template-areas: "weddings" "stage" "desk" "lever" "title" "help";
+    }
+
+    header { margin-top: 0.75rem; }
+  }
+}

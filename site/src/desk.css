@@ -27,3 +27,10 @@ h2 { margin: 0; font: italic 1.55rem var(--font-heading); }
   .tally dd { font-size: 1.4rem; }
   .buttons { grid-column: 1 / -1; grid-auto-flow: column; }
 }
+
+@container short (min-width: 0) {
+  .desk { gap: 0.25rem; padding: 0.3rem 0.4rem 0.4rem; outline: none; }
+  h2 { font-size: 1rem; }
+  .tally dt { line-height: 1.1; }
+  .tally dd { font-size: 1.15rem; line-height: 1; }
+}

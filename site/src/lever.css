@@ -39,3 +39,10 @@
   .lever { flex-direction: row; padding: 0.6rem 1rem; }
   .lever svg { width: 6.5rem; }
 }
+
+@container short (min-width: 0) {
+  .lever { gap: 0.6rem; min-height: 3rem; padding: 0 0.5rem; border-radius: 10px; }
+  .lever svg { width: 3.6rem; }
+  .words { gap: 0; font-size: 0.8rem; line-height: 1.3; }
+  .words strong { font-size: 1.1rem; }
+}
