@@ -12,14 +12,6 @@ only been tried in Chromium.
     stet test --thorough --scripts    # runs the tests, some of them in Chromium
     stet release                      # writes the site to site/dist
 
-## Questions for the owner
-
-- **Should every second chance be one that a person can take?** Only the perfect run is scheduled, so
-  an envelope often comes back from a loop level with one that needs the opposite. After a slip at
-  the first gate, a rescue that leaves 400 ms for each flip exists for 61% of envelopes at the
-  Elopement, 28% at the Village Hall, 17% at the Garden Party, and about 10% at the last two. The
-  scheduler could leave room for rescues, but the post would have to come more slowly.
-
 ## Playing
 
 - **Hold Space,** or press on the lever or the chutes. White gates swing right, and black ones, which
@@ -118,7 +110,8 @@ wedding's batch is for that wedding's tangle.
   on every envelope.
 - Each envelope gets one second chance. At its next spring it falls through to the goose or the goat.
 - A perfect run needs no loop, and a rescue isn't promised: an envelope may come back level with one
-  that needs the opposite. The hints then favor the one that's still on course.
+  that needs the opposite. The hints then favor the one that's still on course. The post doesn't come
+  more slowly to make room for rescues, and a looped envelope may briefly cover another.
 - A flip in the very millisecond of an arrival is too late. One that the browser reports after a
   later frame counts from that frame.
 - If the page stalls for over a tenth of a second, the envelopes wait for it, even if a key is held.
