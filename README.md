@@ -33,6 +33,28 @@ pixels high. Where that takes more room than there is, the title, the card and t
 smaller. Next the title moves down to the help, which may be below the edge. Only then do the chutes
 shrink, to no less than 300 pixels wide.
 
+## Second chances
+
+When a spring throws an envelope up, it's given its **turn**: the instant at which it will reach the
+first gate again. That's the earliest millisecond, no sooner than its loop would bring it there, at
+which both of these hold:
+
+1. It's at least the wedding's flip time from every other arrival at the first gate: each
+   invitation's first, posted yet or not, and every turn already given.
+2. On its way straight home from there, it reaches each gate at least the flip time from every cue
+   that needs the opposite. That counts all the cues of the perfect run, and those of every turn
+   already given, even if their envelopes have since gone astray.
+
+If two reach springs in the same millisecond, the one posted first gets its turn first. A turn never
+changes, so an envelope may leave before one that has waited longer.
+
+- The envelope keeps its speed, and spends any time that it has to spare in its loop's tray, which is
+  never full. A tray shows the next three to leave, with the first in front, and counts the others.
+- A waiting envelope counts as To go, and the seating picture waits for it. A pause stops its wait.
+- Rings and hints treat an envelope that has a turn as on course, until it takes a wrong gate.
+- A rescued invitation counts as delivered. Its place card has the wavy postmark, and the picture
+  says how many "came by second post", if any did.
+
 ## The rules
 
 ### Proved, whatever the player does
@@ -109,9 +131,9 @@ wedding's batch is for that wedding's tangle.
 - Four households share each house and its mailbox. That lets a long batch have a different household
   on every envelope.
 - Each envelope gets one second chance. At its next spring it falls through to the goose or the goat.
-- A perfect run needs no loop, and a rescue isn't promised: an envelope may come back level with one
-  that needs the opposite. The hints then favor the one that's still on course. The post doesn't come
-  more slowly to make room for rescues, and a looped envelope may briefly cover another.
+- A perfect run needs no loop. Steering a stray to a spring isn't promised, and the hints for that
+  give way to envelopes on course. The post doesn't come more slowly to make room for rescues, and a
+  looped envelope may briefly cover another.
 - A flip in the very millisecond of an arrival is too late. One that the browser reports after a
   later frame counts from that frame.
 - If the page stalls for over a tenth of a second, the envelopes wait for it, even if a key is held.
