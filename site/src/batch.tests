@@ -31,6 +31,13 @@ test "a batch is refused if a cue is wrong or missing" {
   expect not is_accepted(small_post, changed)
 }
 
+test "a batch is refused if its cues take an envelope round a loop" {
+  var looping = copy small_cues
+  looping[2].is_held = false
+  looping.extend([Cue { at: 8000, is_held: true }, Cue { at: 9000, is_held: true }])
+  expect not is_accepted(small_post, looping)
+}
+
 test "a batch doesn't quicken unless its last four gaps take less time than the four before" {
   last = each(7999, 8000)
   times = [-1500, 0, 500, 2000, 3000, 4000, 5500, 6000, 7000, last]

@@ -12,17 +12,19 @@ pub fn Cue.clashes_with(self, other: Cue, flip_ms: Int) -> Bool {
 }
 
 // Where the cues put the lever for the envelope's next stop, or none if they leave a gate to
-// chance.
+// chance. They can't lead it round a loop, since its wait there depends on the other envelopes.
 fn cued_lever(envelope: Envelope, tangle: Tangle, cues: [Cue]) -> Bool? {
   proved require envelope.is_in(tangle)
 
-  if tangle.stops[envelope.chute.to] is not :gate(_) { return false }
+  if tangle.stops[envelope.chute.to] is :spring(_) { return none }
+  if tangle.stops[envelope.chute.to] is :mailbox(_) { return false }
   if cues.has(Cue { at: envelope.due, is_held: true }) { return true }
   if cues.has(Cue { at: envelope.due, is_held: false }) { return false }
   none
 }
 
-// The envelope has a cue at each gate that's ahead of it, and they lead it to its own mailbox.
+// The envelope has a cue at each gate that's ahead of it, and they lead it straight to its own
+// mailbox.
 pub spec fn is_on_course(envelope: Envelope, tangle: Tangle, cues: [Cue]) -> Bool {
   require envelope.is_in(tangle)
   decreases envelope.stops_left(tangle)

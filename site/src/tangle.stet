@@ -35,26 +35,28 @@ pub proof fn the_lever_throws_every_gate(gate: Gate) {
   claim if gate.is_reversed { gate.side(false) == :right and gate.side(true) == :left }
 }
 
-// Every chute leads to a stop further down the list, except for a loop.
+// Every chute leads to a stop further down the list, except for a loop, which goes back to the
+// first gate.
 pub type Tangle { pub readonly feed: Chute, pub readonly stops: List<Stop> }
   claim 0 <= @feed.to < @stops.size <= most_stops
-  claim every index in 0..@stops.size { leads_down(@stops[index], index, @stops.size) }
+  claim every index in 0..@stops.size { leads_down(@stops[index], index, @stops.size, @feed.to) }
 
-fn leads_down(stop: Stop, index: Int, count: Int) -> Bool {
+fn leads_down(stop: Stop, index: Int, count: Int, first_gate: Int) -> Bool {
   match stop {
     :gate(gate) => index < gate.left.to < count and index < gate.right.to < count
-    :spring(spring) => 0 <= spring.up.to < count and index < spring.down.to < count
+    :spring(spring) => spring.up.to == first_gate and index < spring.down.to < count
     :mailbox(_) => true
   }
 }
 
-// Returns none if a chute leads nowhere, or leads back up without a spring.
+// Returns none if a chute leads nowhere, or leads back up without a spring, or if a loop misses
+// the first gate.
 pub fn Tangle.checked(feed: Chute, take stops: List<Stop>) -> Tangle? {
   claim if result is some(tangle) { tangle.feed == feed and tangle.stops == stops }
 
   if not (0 <= feed.to < stops.size <= most_stops) { return none }
   for index, stop in stops {
-    if not leads_down(stop, index, stops.size) { return none }
+    if not leads_down(stop, index, stops.size, feed.to) { return none }
   }
 
   Tangle { feed, stops }

@@ -12,4 +12,11 @@ test "a chute can't lead nowhere, or back up without a spring" {
   expect Tangle.checked(chute(0), []) is none
 }
 
+test "a loop has to lead back to the first gate" {
+  back_to = each(0, 2)
+  var stops = copy small_tangle().stops
+  stops[4] = :spring(Spring { up: chute(back_to), down: chute(5) })
+  expect (Tangle.checked(chute(0), stops) is not none) == (back_to == 0)
+}
+
 expect small_tangle().shortest_trip() == 6000
