@@ -23,22 +23,18 @@ test "an envelope's second gate is hinted ahead of another envelope's first, if 
   expect needs(round) == [(:endo, true), (:endo, true), (:bloom, false)]
 }
 
-test "a rescue is suggested unless it would misdirect an envelope that's on course" {
-  costa_arrives = each(8299, 8300)
-  post = small_post + [Invitation { household: :costa, posted_at: i32(costa_arrives - 5000) }]
-  cues = small_cues + [Cue { at: costa_arrives, is_held: false }]
+test "the way to a spring is suggested unless it would misdirect an envelope that's on course" {
+  finch_arrives = each(5799, 5800)
+  post = small_post + [Invitation { household: :finch, posted_at: i32(finch_arrives - 5000) }]
+  cues = small_cues
+    + [Cue { at: finch_arrives, is_held: true }, Cue { at: finch_arrives + 1000, is_held: true }]
+  var round = Round(Batch.checked(small_tangle(), post, cues, 500) else panic("unfair"))
 
-  // Doyle's only keeps the chutes busy until Costa's is posted.
-  busy_post = post[..3] + [Invitation { household: :doyle, posted_at: 0 }] + post[3..]
-  busy_cues = cues + [Cue { at: 5000, is_held: false }]
-  var round = Round(Batch.checked(small_tangle(), busy_post, busy_cues, 500) else panic("unfair"))
-
-  // Endo's misses its second gate, and will be back at the first at 8000.
-  round.play_perfectly(3500)
-  round.set_lever(false)
-  round.advance(7000)
-  expect needs(round).has((:endo, true)) == (costa_arrives == 8300)
-  expect needs(round).has((:costa, false))
+  // Bloom's misses its first gate, and needs the lever let go at 5500 to reach the spring.
+  round.play_perfectly(4000)
+  round.advance(4500)
+  expect needs(round).has((:bloom, false)) == (finch_arrives == 5800)
+  expect needs(round).has((:finch, true))
 }
 
 // Plays a tenth of a second, by the first hint or else against it.

@@ -1,8 +1,10 @@
 // A cue says where the lever has to be at one instant. A batch's cues make up its perfect run.
-import ./envelope { Envelope, after_falling }
+import ./envelope { Envelope, Wait, after_falling }
 import ./tangle { Tangle }
 
 pub data Cue { at: Int, is_held: Bool }
+
+pub fn Cue.delayed(self, ms: Int) -> Cue { Cue { ..self, at: @at + ms } }
 
 // Two cues clash if they need a flip between them, and leave less than `flip_ms` to make it.
 pub fn Cue.clashes_with(self, other: Cue, flip_ms: Int) -> Bool {
@@ -49,6 +51,39 @@ pub fn leads_home(start: Envelope, tangle: Tangle, cues: [Cue]) -> Bool {
   envelope.is_delivered()
 }
 
+// The cues that lead the envelope from gate to gate, for as long as there's one at each.
+pub spec fn way_home(envelope: Envelope, tangle: Tangle, cues: [Cue]) -> [Cue] {
+  require envelope.is_in(tangle)
+  claim every cue in result {
+    cues.has(cue)
+      and envelope.due <= cue.at <= envelope.invitation.deadline(tangle) + envelope.wait()
+  }
+
+  decreases envelope.stops_left(tangle)
+
+  if tangle.stops[envelope.chute.to] is not :gate(_) { return [] }
+  is_held = cued_lever(envelope, tangle, cues) else return []
+  [Cue { at: envelope.due, is_held }] + way_home(envelope.past_stop(tangle, is_held), tangle, cues)
+}
+
+pub fn cues_ahead(start: Envelope, tangle: Tangle, cues: [Cue]) -> List<Cue> {
+  proved require start.is_in(tangle)
+  claim result == way_home(start, tangle, cues)
+  claim terminates
+
+  var envelope = start, ahead = List<Cue>()
+  while tangle.stops[envelope.chute.to] is :gate(_) {
+    invariant ahead + way_home(envelope, tangle, cues) == way_home(start, tangle, cues)
+    decreases envelope.stops_left(tangle)
+
+    is_held = cued_lever(envelope, tangle, cues) else break
+    ahead.push(Cue { at: envelope.due, is_held })
+    envelope = envelope.past_stop(tangle, is_held)
+  }
+
+  ahead
+}
+
 // A lever that stays put from just after `from` to `until` meets all the cues in that time.
 pub spec fn meets_cues(cues: [Cue], is_held: Bool, from: Int, until: Int) -> Bool {
   every cue in cues {
@@ -61,16 +96,17 @@ pub proof fn stays_on_course(
   tangle: Tangle,
   cues: [Cue],
   is_held: Bool,
+  wait: Wait,
   from: Int,
   until: Int,
 ) {
   require envelope.is_in(tangle) and is_on_course(envelope, tangle, cues)
   require envelope.landed_in is not none or envelope.due > from
   require meets_cues(cues, is_held, from, until)
-  claim is_on_course(after_falling(envelope, tangle, is_held, until), tangle, cues)
+  claim is_on_course(after_falling(envelope, tangle, is_held, wait, until), tangle, cues)
   decreases envelope.stops_left(tangle)
 
   if envelope.landed_in is none and envelope.due <= until {
-    stays_on_course(envelope.past_stop(tangle, is_held), tangle, cues, is_held, from, until)
+    stays_on_course(envelope.past_stop(tangle, is_held), tangle, cues, is_held, wait, from, until)
   }
 }

@@ -4,20 +4,26 @@ import ./tangle { Chute, Gate, Tangle, longest_chute }
 
 pub data Invitation { household: Household, posted_at: i32 }
 
+// The time that an envelope spends in a tray. The type only keeps sums of times from overflowing.
+pub type Wait = u32
+
+// A looped envelope is back at the first gate at this time, having waited this long on the way.
+pub data Turn { at: Int, wait: Wait }
+
 // An envelope reaches the end of its chute at the time `due`. Once it has landed, that's when it
 // did.
 pub data Envelope {
   invitation: Invitation,
   chute: Chute,
   due: Int,
-  has_looped: Bool = false,
+  turn: Turn? = none,
   landed_in: Mailbox? = none,
 }
 
 pub fn Envelope.new(invitation: Invitation, tangle: Tangle) -> Envelope {
   claim result.is_in(tangle) and result.invitation == invitation
   claim result.chute == tangle.feed and result.due - invitation.posted_at == tangle.feed.ms
-  claim not result.has_looped and result.landed_in is none
+  claim result.turn is none and result.landed_in is none
 
   Envelope { invitation, chute: tangle.feed, due: invitation.posted_at + tangle.feed.ms }
 }
@@ -26,6 +32,10 @@ pub fn Envelope.home(self) -> Mailbox { @invitation.household.home }
 
 pub fn Envelope.is_delivered(self) -> Bool { @landed_in == @home() }
 
+pub fn Envelope.has_looped(self) -> Bool { @turn is not none }
+
+pub fn Envelope.wait(self) -> Wait { @turn?.wait else 0 }
+
 pub fn Envelope.is_in_flight(self, now: Int) -> Bool {
   @invitation.posted_at <= now and @landed_in is none
 }
@@ -33,16 +43,21 @@ pub fn Envelope.is_in_flight(self, now: Int) -> Bool {
 // The envelope is somewhere in this tangle, and will land neither too early nor too late.
 pub spec fn Envelope.is_in(self, tangle: Tangle) -> Bool {
   0 <= @chute.to < tangle.stops.size
-    and @due + @stops_left(tangle) * longest_chute <= @invitation.deadline(tangle)
+    and @due + @stops_left(tangle) * longest_chute <= @invitation.deadline(tangle) + @wait()
     and @due + tangle.least_fall(@chute.to) >= @invitation.earliest_landing(tangle)
     and (@landed_in is none or tangle.stops[@chute.to] is :mailbox(_))
+    and @invitation.posted_at <= @due
+    and (if @turn is some(turn) {
+      @invitation.posted_at <= turn.at <= @due and (turn.at < @due or @chute.to == tangle.feed.to)
+    })
 }
 
 pub spec fn Invitation.earliest_landing(self, tangle: Tangle) -> Int {
   @posted_at + tangle.feed.ms + tangle.least_fall(tangle.feed.to)
 }
 
-// This allows for passing every stop twice. It's generous, and only there to show that all land.
+// This allows for passing every stop twice, but not for a wait. It's generous, and only there to
+// show that all land.
 pub spec fn Invitation.deadline(self, tangle: Tangle) -> Int {
   @posted_at + (2 * tangle.stops.size + 1) * longest_chute
 }
@@ -50,32 +65,39 @@ pub spec fn Invitation.deadline(self, tangle: Tangle) -> Int {
 // No envelope passes more stops than this on the rest of its way.
 pub spec fn Envelope.stops_left(self, tangle: Tangle) -> Int {
   if @landed_in is not none { return 0 }
-  tangle.stops.size - @chute.to + (if @has_looped { 0 } else { tangle.stops.size })
+  tangle.stops.size - @chute.to + (if @has_looped() { 0 } else { tangle.stops.size })
 }
 
 // The envelope just after it reaches the end of its chute, with the lever as it is at that instant.
-pub fn Envelope.past_stop(self, tangle: Tangle, is_held: Bool) -> Envelope {
+// If a spring throws it up, it's to spend `wait` in the tray.
+pub fn Envelope.past_stop(self, tangle: Tangle, is_held: Bool, wait: Wait = 0) -> Envelope {
   proved require @is_in(tangle) and @landed_in is none
   claim result.is_in(tangle) and result.invitation == @invitation
   claim 0 <= result.stops_left(tangle) < @stops_left(tangle)
 
-  // It spends exactly a chute's time in that chute, and none at a stop.
-  claim result.due - @due == (if result.landed_in is none { result.chute.ms } else { 0 })
+  // It spends exactly a chute's time in that chute, and none at a stop, apart from that one wait.
+  spec is_thrown = @turn is none and tangle.stops[@chute.to] is :spring(_)
+  claim result.due - @due
+    == (if result.landed_in is none { result.chute.ms } else { 0 })
+      + (if is_thrown { wait } else { 0 })
 
-  // Only a spring uses up the second chance, and nothing gives it back.
-  claim result.has_looped == (@has_looped or tangle.stops[@chute.to] is :spring(_))
+  // Only a spring uses up the second chance. Nothing gives it back, or changes the turn.
+  claim result.turn == (if is_thrown { some(Turn { at: result.due, wait }) } else { @turn })
   claim match tangle.stops[@chute.to] {
     :gate(gate) => result.landed_in is none
       and result.chute == (if gate.side(is_held) == :left { gate.left } else { gate.right })
-    :spring(spring) => result.landed_in is none
-      and result.chute == (if @has_looped { spring.down } else { spring.up })
+    :spring(spring) =>
+      result.landed_in is none and result.chute == (if is_thrown { spring.up } else { spring.down })
     :mailbox(mailbox) => result.landed_in == mailbox and result.chute == @chute
   }
 
   match tangle.stops[@chute.to] {
     :gate(gate) => @entering(gate.open_chute(is_held))
-    :spring(spring) if @has_looped => @entering(spring.down)
-    :spring(spring) => Envelope { ..@entering(spring.up), has_looped: true }
+    :spring(spring) if @has_looped() => @entering(spring.down)
+    :spring(spring) => {
+      turn = Turn { at: @due + spring.up.ms + wait, wait }
+      Envelope { ..self, chute: spring.up, due: turn.at, turn }
+    }
     :mailbox(mailbox) => Envelope { ..self, landed_in: mailbox }
   }
 }
@@ -84,58 +106,24 @@ fn Envelope.entering(self, chute: Chute) -> Envelope {
   Envelope { ..self, chute, due: @due + chute.ms }
 }
 
-// The envelope at the time `until`, if the lever stays as it is.
-pub fn Envelope.fallen(self, tangle: Tangle, is_held: Bool, until: Int) -> Envelope {
-  proved require @is_in(tangle)
-  claim result == after_falling(self, tangle, is_held, until)
-  claim terminates
-
-  var envelope = self
-  while envelope.landed_in is none and envelope.due <= until {
-    invariant after_falling(envelope, tangle, is_held, until)
-      == after_falling(self, tangle, is_held, until)
-    decreases envelope.stops_left(tangle)
-
-    envelope = envelope.past_stop(tangle, is_held)
-  }
-
-  envelope
-}
-
-// An envelope passes each stop when it's due, and none before.
+// The envelope at the time `until`, if the lever stays as it is. It passes each stop when it's due,
+// and none before.
 pub spec fn after_falling(
   envelope: Envelope,
   tangle: Tangle,
   is_held: Bool,
+  wait: Wait,
   until: Int,
 ) -> Envelope {
   require envelope.is_in(tangle)
   claim result.is_in(tangle) and result.invitation == envelope.invitation
   claim if envelope.landed_in is none { (result.landed_in is none) == (result.due > until) }
   claim if envelope.landed_in is not none { result == envelope }
+  claim if envelope.turn is not none { result.turn == envelope.turn }
   decreases envelope.stops_left(tangle)
 
   if envelope.landed_in is not none or envelope.due > until { return envelope }
-  after_falling(envelope.past_stop(tangle, is_held), tangle, is_held, until)
-}
-
-// Cutting time into frames changes nothing, so the game is the same on a fast screen and a slow
-// one.
-pub proof fn frames_do_not_matter(
-  envelope: Envelope,
-  tangle: Tangle,
-  is_held: Bool,
-  frame: Int,
-  until: Int,
-) {
-  require envelope.is_in(tangle) and frame <= until
-  claim after_falling(after_falling(envelope, tangle, is_held, frame), tangle, is_held, until)
-    == after_falling(envelope, tangle, is_held, until)
-  decreases envelope.stops_left(tangle)
-
-  if envelope.landed_in is none and envelope.due <= frame {
-    frames_do_not_matter(envelope.past_stop(tangle, is_held), tangle, is_held, frame, until)
-  }
+  after_falling(envelope.past_stop(tangle, is_held, wait: wait), tangle, is_held, wait, until)
 }
 
 // No envelope is misdirected by where the lever was a millisecond before it arrived, or by where it
@@ -147,15 +135,16 @@ pub proof fn only_the_instant_of_arrival_counts(
   held_before: Bool,
   held_on_arrival: Bool,
   held_after: Bool,
+  wait: Wait,
   later: Int,
 ) {
   require envelope.is_in(tangle) and envelope.landed_in is none
   require tangle.stops[envelope.chute.to] == :gate(gate)
 
   spec taken = if held_on_arrival != gate.is_reversed { gate.right } else { gate.left }
-  spec nearing = after_falling(envelope, tangle, held_before, envelope.due - 1)
-  spec arrived = after_falling(nearing, tangle, held_on_arrival, envelope.due)
-  spec beyond = after_falling(arrived, tangle, held_after, later)
+  spec nearing = after_falling(envelope, tangle, held_before, wait, envelope.due - 1)
+  spec arrived = after_falling(nearing, tangle, held_on_arrival, wait, envelope.due)
+  spec beyond = after_falling(arrived, tangle, held_after, wait, later)
   claim nearing == envelope
   claim arrived.chute == taken and arrived.due == envelope.due + taken.ms
   claim if later < envelope.due + taken.ms { beyond == arrived }

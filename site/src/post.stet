@@ -41,7 +41,7 @@ view Letter(plan: Layout, envelope: Envelope, now: Int) {
       <path class="flap" d="M-29 -21L0 0L29 -21"/>
       <Seal house={@household.home} radius={14.0} y={-6.0}/>
       <text y="19">{@household.surname}</text>
-      if envelope.has_looped {
+      if envelope.has_looped() {
         <path class="postmark" d="M14 -12q5 -4 10 0t10 0M14 -6q5 -4 10 0t10 0M14 0q5 -4 10 0t10 0"/>
       }
     </g>

@@ -1,8 +1,9 @@
 // One batch being sorted: the clock, the lever and every envelope.
 import ./batch { Batch, fewest_in_flight }
 import ./cues { Cue, is_on_course, meets_cues, stays_on_course }
-import ./envelope { Envelope, after_falling }
+import ./envelope { Envelope, Wait, after_falling }
 import ./guests { Mailbox }
+import ./turns { are_in, wait_for_turn }
 
 pub type Round {
   pub readonly batch: Batch,
@@ -51,7 +52,13 @@ pub fn Round.advance(edit self, until: Int) {
   require until >= @now
   claim @now == until and @is_held == old @is_held and identical(@batch, old @batch)
   claim every index in 0..@envelopes.size {
-    @envelopes[index] == after_falling((old @envelopes)[index], @batch.tangle, @is_held, until)
+    @envelopes[index] == after_falling(
+      (old @envelopes)[index],
+      @batch.tangle,
+      @is_held,
+      @envelopes[index].wait(),
+      until,
+    )
   }
 
   // An envelope that has landed never turns up in a second mailbox.
@@ -64,21 +71,33 @@ pub fn Round.advance(edit self, until: Int) {
     @is_perfect_so_far()
   }
 
-  prove every envelope in @envelopes {
-    if is_on_course(envelope, @batch.tangle, @batch.cues)
-        and meets_cues(@batch.cues, @is_held, @now, until) {
-      is_on_course(
-        after_falling(envelope, @batch.tangle, @is_held, until),
-        @batch.tangle,
-        @batch.cues,
-      )
-    }
-  } by {
-    stays_on_course(envelope, @batch.tangle, @batch.cues, @is_held, @now, until)
+  // A turn depends on those before it, so the envelopes pass their stops in the order of time.
+  while first_due(@envelopes) is some(index) and @envelopes[index].due <= until {
+    wait = wait_at_stop(@envelopes[index], @envelopes, @batch)
+    @envelopes[index] = @envelopes[index].past_stop(@batch.tangle, @is_held, wait: wait)
   }
 
-  @envelopes = @envelopes.map(envelope => envelope.fallen(@batch.tangle, @is_held, until))
   @now = until
+}
+
+// Which envelope is the next to reach a stop. Of two that are level, it's the one posted first.
+fn first_due(envelopes: [Envelope]) -> Int? {
+  var first: Int? = none
+  for index, envelope in envelopes {
+    if envelope.landed_in is not none { continue }
+    if first is some(best) and envelopes[best].due <= envelope.due { continue }
+    first = index
+  }
+
+  first
+}
+
+fn wait_at_stop(envelope: Envelope, envelopes: [Envelope], batch: Batch) -> Wait {
+  proved require envelope.is_in(batch.tangle) and are_in(envelopes, batch)
+
+  :spring(spring) = batch.tangle.stops[envelope.chute.to] else return 0
+  if envelope.has_looped() { return 0 }
+  wait_for_turn(envelope.invitation, envelope.due + spring.up.ms, envelopes, batch)
 }
 
 // Moves the clock on to `until`, and works the lever as a perfect player would.

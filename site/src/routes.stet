@@ -32,7 +32,7 @@ pub fn wants_held(envelope: Envelope, tangle: Tangle) -> Bool? {
   when_released = mailboxes_below(tangle, gate.open_chute(false).to)
   if when_held.has(envelope.home()) { return true }
   if when_released.has(envelope.home()) { return false }
-  if envelope.has_looped { return none }
+  if envelope.has_looped() { return none }
 
   // The animals live under the springs.
   if when_held.any(mailbox => not mailbox.is_house()) { return true }

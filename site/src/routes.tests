@@ -1,4 +1,4 @@
-import ./envelope { Invitation }
+import ./envelope { Invitation, Turn }
 import ./samples { small_tangle }
 
 const sample = small_tangle()
@@ -11,6 +11,6 @@ test "an envelope wants its own house, or else a loop if it hasn't had one" {
 
   astray = posted.past_stop(sample, true)
   expect wants_held(astray, sample) == false
-  expect wants_held(Envelope { ..astray, has_looped: true }, sample) is none
+  expect wants_held(Envelope { ..astray, turn: Turn { at: 0, wait: 0 } }, sample) is none
   expect wants_held(astray.past_stop(sample, false), sample) is none
 }

@@ -73,18 +73,16 @@ fn Search.place_all(edit self, take waiting: List<Household>, edit rng: Rng) -> 
 fn Search.place(edit self, household: Household) -> Bool {
   route = cues_for(Invitation { household, posted_at: 0 }, @wedding.layout().tangle)
   for time in @times_to_try() {
-    if not route.all(cue => @has_room_for(delayed(cue, time))) { continue }
+    if not route.all(cue => @has_room_for(cue.delayed(time))) { continue }
 
     @invitations.push(Invitation { household, posted_at: i32(time) })
-    @cues.append(route.map(cue => delayed(cue, time)))
+    @cues.append(route.map(cue => cue.delayed(time)))
     @placings += 1
     return true
   }
 
   false
 }
-
-fn delayed(cue: Cue, ms: Int) -> Cue { Cue { ..cue, at: cue.at + ms } }
 
 // A clash is likeliest with the latest cues, so this looks from the end.
 fn Search.has_room_for(self, cue: Cue) -> Bool {

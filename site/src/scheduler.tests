@@ -46,7 +46,7 @@ test "every shuffle invites the whole wedding, and its perfect run has no loop a
     }
 
     round.play_perfectly(75_000)
-    expect round.envelopes.all(envelope => envelope.is_delivered() and not envelope.has_looped)
+    expect round.envelopes.all(envelope => envelope.is_delivered() and not envelope.has_looped())
   }
 }
 

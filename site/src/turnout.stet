@@ -125,7 +125,7 @@ pub fn Place.story(self) -> Text {
 pub fn verdict(round: Round) -> Str {
   (geese, goats) = (round.post_in(:goose).size, round.post_in(:goat).size)
   astray = round.astray_count()
-  if astray == 0 and round.envelopes.any(envelope => envelope.has_looped) {
+  if astray == 0 and round.envelopes.any(envelope => envelope.has_looped()) {
     return "Everyone came, even if the post took the scenic route."
   }
 
