@@ -1,6 +1,6 @@
 import ./batch { Batch }
 import ./cues { Cue }
-import ./envelope { Invitation }
+import ./envelope { Envelope, Invitation }
 import ./guests { Household }
 import ./samples { small_batch, small_cues, small_post, small_tangle }
 import ./scheduler { Shuffle, schedule, shuffle_count }
@@ -37,6 +37,57 @@ test "the way to a spring is suggested unless it would misdirect an envelope tha
   expect needs(round).has((:finch, true))
 }
 
+test "the way to a spring also gives way to an envelope that has a turn" {
+  doyle_arrives = each(7299, 7300)
+
+  // Costa's only keeps the chutes busy until Doyle's is posted.
+  post = small_post + [
+    Invitation { household: :costa, posted_at: 0 },
+    Invitation { household: :doyle, posted_at: i32(doyle_arrives - 5000) },
+  ]
+  cues = small_cues + [Cue { at: 5000, is_held: false }, Cue { at: doyle_arrives, is_held: false }]
+  var round = Round(Batch.checked(small_tangle(), post, cues, 500) else panic("unfair"))
+
+  // Endo's misses its second gate, and has the turn 8000. Then Doyle's misses its first, and needs
+  // the lever let go a second later.
+  round.play_perfectly(3500)
+  round.set_lever(false)
+  round.advance(7000)
+  round.set_lever(true)
+  round.advance(7300)
+  expect round.envelopes[1].turn?.at == 8000
+  expect needs(round).has((:doyle, false)) == (doyle_arrives == 7300)
+  expect needs(round).has((:endo, true))
+}
+
+test "a turn is hinted from gate to gate, until its envelope takes a wrong one" {
+  is_wrong = each(false, true)
+  var round = slipped(schedule(:elopement, 0), 7591)
+  while round.now < 21_700 { follow_hint(edit round) }
+
+  expect cues_for(round, :doyle) == [Cue { at: 21_800, is_held: false }]
+  round.set_lever(is_wrong)
+  round.advance(21_800)
+  while round.now < 24_200 { follow_hint(edit round) }
+
+  expect cues_for(round, :doyle)
+    == (if is_wrong { [] } else { [Cue { at: 24_291, is_held: true }] })
+}
+
+fn cues_for(round: Round, household: Household) -> List<Cue> {
+  upcoming(round).filter(arrival => arrival.household == household).map(arrival => arrival.cue)
+}
+
+// Plays perfectly up to the cue at this time, and has the lever wrong for that one.
+fn slipped(take batch: Batch, time: Int) -> Round {
+  cue = batch.cues.first_where(one => one.at == time) else panic("no cue is at that time")
+  var round = Round(batch)
+  round.play_perfectly(time - 1)
+  round.set_lever(not cue.is_held)
+  round.advance(time)
+  round
+}
+
 // Plays a tenth of a second, by the first hint or else against it.
 fn follow_hint(edit round: Round, slips: Bool = false) {
   if upcoming(round).first() is some(arrival) { round.set_lever(arrival.cue.is_held != slips) }
@@ -68,6 +119,34 @@ test "all through every perfect run, the hints are exactly the cues that are com
   }
 }
 
+test "in every shuffle, the hints rescue any one envelope from a spring, with time for each flip" {
+  set_time_limit(120s)
+  wedding = each(Wedding.all)
+  for shuffle in 0..shuffle_count {
+    batch = schedule(wedding, shuffle)
+    for index, invitation in batch.invitations {
+      second = arrivals_ahead(Envelope(invitation, batch.tangle), batch.tangle)[1].cue
+
+      // No slip sends just this one astray if another is at a gate in the same millisecond.
+      if batch.cues.count(cue => cue == second) > 1 { continue }
+      var round = slipped(batch, second.at), last = second
+      while not round.is_over() {
+        next = upcoming(round).first()?.cue else {
+          round.advance(round.now + 1000)
+          continue
+        }
+
+        expect next.is_held == last.is_held or next.at - last.at >= wedding.flip_ms
+        round.set_lever(next.is_held)
+        round.advance(next.at)
+        last = next
+      }
+
+      expect round.astray_count() == 0 and round.envelopes[index].has_looped()
+    }
+  }
+}
+
 // The player does the opposite of the hint for half a second, once for each of these times.
 type SlipTime = Int where 0 <= it < 45_000
 
@@ -81,13 +160,20 @@ test "after any slips, the hints lose no envelope that's on course" (
     follow_hint(edit round, slips: slips.any(slip => slip <= round.now < slip + 500))
   }
 
-  // An envelope is on course if the perfect run would have it in the same place.
+  // An envelope is on course if the perfect run would have it in the same place, or if it has a
+  // turn and its house is still ahead of it.
   var perfect = Round(round.batch)
   perfect.play_perfectly(round.now)
-  were_on_course = round.envelopes.map(envelope => perfect.envelopes.has(envelope))
+  were_on_course = round.envelopes.map(
+    envelope => perfect.envelopes.has(envelope)
+      or (envelope.has_looped()
+        and routes.mailboxes_below(round.batch.tangle, envelope.chute.to).has(envelope.home()))
+  )
+  had_looped = round.envelopes.map(envelope => envelope.has_looped())
   while not round.is_over() { follow_hint(edit round) }
 
   for index, envelope in round.envelopes {
-    expect envelope.is_delivered() or not were_on_course[index]
+    is_thrown_since = envelope.has_looped() and not had_looped[index]
+    expect envelope.is_delivered() or not (were_on_course[index] or is_thrown_since)
   }
 }

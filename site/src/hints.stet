@@ -7,7 +7,7 @@ import ./saved
 // A ring closes on a gate as an envelope nears it. With hints on, the next two gates say what to
 // do.
 pub view Hints(plan: Layout) {
-  for turn, arrival in upcoming(game.current) key (arrival.household, arrival.gate) {
+  for rank, arrival in upcoming(game.current) key (arrival.household, arrival.gate) {
     distance = F64(arrival.cue.at - game.current.now) / F64(warning_ms)
     color = arrival.household.home.color
     advice = if arrival.cue.is_held { "hold" } else { "let go" }
@@ -20,13 +20,13 @@ pub view Hints(plan: Layout) {
           opacity={(1.0 - distance).to_fixed(2)}
         />
       }
-      if saved.shows_hints and turn == 0 {
+      if saved.shows_hints and rank == 0 {
         <g class="hint next">
           <rect x="-48" y="38" width="96" height="32" rx="16" stroke={color}/>
           <text y="61">{advice.upper_ascii()}</text>
         </g>
       }
-      if saved.shows_hints and turn == 1 {
+      if saved.shows_hints and rank == 1 {
         <g class="hint later">
           <rect x="-48" y="73" width="96" height="24" rx="12" stroke={color}/>
           <text y="90">"then {advice}"</text>

@@ -3,7 +3,7 @@ import ./batch { Batch, fewest_in_flight }
 import ./cues { Cue, is_on_course, meets_cues, stays_on_course }
 import ./envelope { Envelope, Wait, after_falling }
 import ./guests { Mailbox }
-import ./turns { are_in, wait_for_turn }
+import ./turns { are_in, plan_of, planned_cues, wait_for_turn }
 
 pub type Round {
   pub readonly batch: Batch,
@@ -38,6 +38,13 @@ pub fn Round.new(take batch: Batch) -> Round {
 
 pub spec fn Round.is_perfect_so_far(self) -> Bool {
   every envelope in @envelopes { is_on_course(envelope, @batch.tangle, @batch.cues) }
+}
+
+// All the cues of the perfect run, and those of every turn that has been given.
+pub fn Round.cues(self) -> List<Cue> {
+  claim result == plan_of(@envelopes, @batch)
+
+  planned_cues(@envelopes, @batch)
 }
 
 // A flip doesn't turn back an envelope that has already reached its gate.
