@@ -8,6 +8,7 @@ import ./lever { Holdable, Lever }
 import ./picker { Picker }
 import ./round { Round }
 import ./seating { Seating }
+import ./shuffles { AnyShuffle, Shuffles }
 import ./stopwatch { Stopwatch }
 import ./turnout { headline }
 
@@ -24,7 +25,7 @@ claim never uses Round.set_lever except [
   game.pause_when_away,
 ]
 
-with Frames = EveryFrame {}
+with Frames = EveryFrame {}, Shuffles = AnyShuffle {}
 
 view Page() {
   <main class="dark" on.keydown={press_key(event)} on.keyup={release_key(event)}>

@@ -3,7 +3,8 @@ import ./batch { Batch }
 import ./frames { Frames }
 import ./round { Round }
 import ./saved
-import ./scheduler { schedule, shuffle_count }
+import ./scheduler { schedule }
+import ./shuffles { Shuffles }
 import ./sound
 import ./stopwatch { Stopwatch }
 import ./weddings { Wedding }
@@ -41,7 +42,7 @@ pub live is_running = @phase is :sorting | :resuming
 // Throwing away the player's batch takes a pause first, so that a stray tap can't do it.
 pub live is_batch_locked = @is_running and not @is_demo
 
-fn fresh_batch(chosen: Wedding) -> Batch { schedule(chosen, Random.below(shuffle_count)) }
+fn fresh_batch(chosen: Wedding) -> Batch { schedule(chosen, Shuffles.pick()) }
 
 // Puts a batch in the chutes, where it waits for `start`.
 fn load(take batch: Batch) {

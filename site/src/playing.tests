@@ -1,6 +1,8 @@
-// Helpers for the page tests. They know only what the page shows.
+// Helpers for the page tests. Most of them know only what the page shows.
 import test_tabs { BoundingBox, BrowserTab, css, open_tab, wait }
 import ./curve { Point }
+import ./scheduler { Shuffle, schedule }
+import ./shuffles { Shuffles }
 
 // Sound needs a real browser, which is slower, so most tests turn it off.
 pub fn open_game(has_sound: Bool = false) -> BrowserTab {
@@ -12,6 +14,12 @@ pub fn open_game(has_sound: Bool = false) -> BrowserTab {
 
   tab.set_frame_rate(10)
   tab
+}
+
+pub data OneShuffle { shuffle: Shuffle }
+
+pub OneShuffle is Shuffles {
+  fn pick(self) -> Shuffle { @shuffle }
 }
 
 pub fn is_held(tab: BrowserTab) -> Bool { tab.attribute("Lever", "aria-pressed") == "true" }
@@ -81,6 +89,22 @@ pub fn move_lever(tab: BrowserTab, hand: Hand, is_held: Bool) {
     (:finger_on_chutes, true) => tab.finger_down(css(".board"), 300.0, 300.0)
     (:finger_on_chutes, false) => tab.cancel_touch()
   }
+}
+
+// Starts the Elopement's shuffle 0, and plays it up to `until` with the lever right at each gate,
+// except at the times of these slips. It knows only the cues of the perfect run.
+pub fn start_with_slips(tab: BrowserTab, slips: [Int], until: Int) {
+  tab.click("Start sorting")
+  tab.press("space")  // This starts the clock at once.
+  var now = 0
+  for cue in schedule(:elopement, 0).cues.sorted_by(one => one.at) {
+    if cue.at > until { break }
+    set_lever(tab, cue.is_held != slips.has(cue.at))
+    wait(Duration.from_ms(cue.at - now))
+    now = cue.at
+  }
+
+  wait(Duration.from_ms(until - now))
 }
 
 // Plays as someone who glances at the hints five times a second.

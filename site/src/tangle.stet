@@ -62,6 +62,10 @@ pub fn Tangle.checked(feed: Chute, take stops: List<Stop>) -> Tangle? {
   Tangle { feed, stops }
 }
 
+pub fn Tangle.loops(self) -> List<Chute> {
+  @stops.filter_map(stop => if stop is :spring(spring) { some(spring.up) } else { none })
+}
+
 // No envelope gets from this stop to a mailbox in less time.
 pub spec fn Tangle.least_fall(self, index: Int) -> Int {
   require 0 <= index < @stops.size

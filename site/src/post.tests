@@ -1,0 +1,103 @@
+import test_tabs { BrowserTab, becomes_true, css, wait }
+import ./curve { Point }
+import ./playing { OneShuffle, follow_hints, letter, open_game, place_of, start_with_slips, tally }
+import ./shuffles { Shuffles }
+import ./weddings { Wedding }
+
+with test_tabs, Shuffles = OneShuffle { shuffle: 0 }
+
+// The surnames on show in the trays, with the one in front first.
+fn in_trays(tab: BrowserTab) -> List<Text> { tab.texts(css(".pile .letter text")).reversed() }
+
+test "each loop has a tray, which stays empty all through a perfect run" {
+  set_time_limit(120s)
+  tab = open_game()
+  expect tab.count(css(".tray")) == 2 and tab.texts(css(".pile")) == ["TRAY", "TRAY"]
+  tab.click("Watch a perfect run")
+  expect not becomes_true(42s, () => tab.count(css(".pile .letter")) > 0)
+  expect tally(tab) == ["12", "0", "0"]
+}
+
+// Doyle's reaches the left spring at 9690, and lies in the tray from 13633 to 17696.
+test "an envelope lies still in its tray, and a pause stops its wait" {
+  set_time_limit(120s)
+  tab = open_game()
+  start_with_slips(tab, [7591], until: 13_700)
+  lying_at = place_of(tab, letter("Doyle"))
+  expect in_trays(tab) == ["Doyle"] and lying_at.x == 34.0
+  expect tab.attribute(css("{letter("Doyle")} > g"), "transform") == "rotate(0.0)"
+
+  tab.press("escape")
+  wait(10s)
+  expect in_trays(tab) == ["Doyle"] and tally(tab) == ["1", "0", "11"]
+  tab.click("Carry on")
+  wait(1800ms)  // This is the countdown.
+  expect in_trays(tab) == ["Doyle"] and tally(tab) == ["1", "0", "11"]
+
+  for tenth in 138..=218 {
+    if tab.texts(css(".hint.next")) is [advice] { playing.set_lever(tab, advice == "HOLD") }
+    wait(100ms)
+    expect (place_of(tab, letter("Doyle")) == lying_at) == (tenth < 177)
+    if tenth == 217 { expect tab.texts(css(".hint.next")) == ["LET GO"] }
+  }
+
+  expect place_of(tab, letter("Doyle")) == Point(380, 255)
+  follow_hints(tab, until: () => tally(tab)[2] == "0")
+  expect tally(tab) == ["12", "0", "0"]
+}
+
+test "starting over empties the trays" {
+  tab = open_game()
+  start_with_slips(tab, [7591], until: 13_700)
+  tab.press("escape")
+  expect in_trays(tab) == ["Doyle"]
+  tab.click("Start over")
+  expect in_trays(tab) == [] and tally(tab) == ["0", "0", "12"]
+}
+
+test "the next to leave is drawn in front, at the place where the loop goes on" {
+  tab = open_game()
+  tab.click("Start sorting")
+  expect becomes_true(25s, () => in_trays(tab) == ["Costa", "Iqbal"])
+  expect place_of(tab, letter("Costa")).x == 34.0 and place_of(tab, letter("Iqbal")).x == 88.0
+}
+
+test "on the smallest phone, a tray of 11 shows three clear seals and +8, and covers nothing"
+    with Shuffles = OneShuffle { shuffle: 1 } {
+  set_time_limit(120s)
+  tab = open_game()
+  tab.resize(375, 553)
+  tab.click("The Castle")
+  tab.click("Start sorting")
+  tab.key_down("space")
+  expect becomes_true(60s, () => tab.texts(css(".others")) == ["+8"])
+
+  // Each seal is as large as one in flight, and no envelope in front hides any of it.
+  seals = tab.bounding_boxes(css(".pile .seal"))
+  papers = tab.bounding_boxes(css(".pile .paper"))
+  count = tab.bounding_box(css(".others"))
+  expect seals.size == 3 and count.height >= 11.0
+  for index, seal in seals {
+    expect seal.width >= 11.0 and not papers[index + 1..].any(paper => paper.overlaps(seal))
+    expect not papers[index].overlaps(count)
+  }
+
+  others = tab.bounding_boxes(css(".gate, .hint, .signpost, .letter:not(:has(.postmark))"))
+  expect others.size > 21 and tab.count(css(".hint")) > 0
+  for box in papers + [count] { expect not others.any(other => other.overlaps(box)) }
+
+  wait(30s)
+  expect tab.count(css(".place .goat")) == 24
+}
+
+test "at every wedding, the trays are clear of the gates, the signs and the incoming post" {
+  set_time_limit(120s)
+  tab = open_game()
+  tab.resize(375, 553)
+  for wedding in Wedding.all {
+    tab.click(wedding.title)
+    trays = tab.bounding_boxes(css(".tray"))
+    others = tab.bounding_boxes(css(".gate, .hint, .signpost .seal, .plate, .banner, .letter"))
+    expect trays.size == 2 and not trays.any(tray => others.any(other => other.overlaps(tray)))
+  }
+}

@@ -1,0 +1,33 @@
+// Where a looped envelope is on its way round, and which ones are lying in a tray.
+import ./envelope { Envelope }
+import ./round { Round }
+import ./tangle { Chute }
+
+// This far round its loop, a tray is clear of every wedding's gates and hints.
+const percent_before_tray = 49
+
+pub fn ms_before_tray(chute: Chute) -> Int { chute.ms * percent_before_tray / 100 }
+
+// How much of its wait the envelope still has ahead of it.
+pub fn wait_left(envelope: Envelope, now: Int) -> Int {
+  turn = envelope.turn else return 0
+  if turn.at != envelope.due { return 0 }
+  leaves_at = turn.at - (envelope.chute.ms - ms_before_tray(envelope.chute))
+  (leaves_at - now).clamp(0, turn.wait)
+}
+
+// How far along its chute the envelope is, as the time that it takes to travel that far.
+pub fn ms_traveled(envelope: Envelope, now: Int) -> Int {
+  envelope.chute.ms - (envelope.due - now - wait_left(envelope, now))
+}
+
+pub fn is_waiting(envelope: Envelope, now: Int) -> Bool {
+  wait_left(envelope, now) > 0 and ms_traveled(envelope, now) == ms_before_tray(envelope.chute)
+}
+
+// The envelopes in this loop's tray, with the next to leave first.
+pub fn waiting_in(round: Round, chute: Chute) -> List<Envelope> {
+  round.envelopes
+    .filter(envelope => envelope.chute == chute and is_waiting(envelope, round.now))
+    .sorted_by(envelope => envelope.due)
+}
