@@ -19,3 +19,15 @@ pub view Seal(house: Mailbox, radius: F64, x: F64 = 0.0, y: F64 = 0.0) {
     <path d={outline(house)} fill={if house is :sun | :star { "#4a2a1c" } else { "white" }}/>
   </g>
 }
+
+// The mark of an envelope that has been round a loop. It's 20 units wide, from `x`.
+pub view Postmark(x: F64, y: F64) {
+  <path
+    class="postmark"
+    d="M0 -6q5 -4 10 0t10 0M0 0q5 -4 10 0t10 0M0 6q5 -4 10 0t10 0"
+    transform="translate({x} {y})"
+    fill="none"
+    stroke="#23585c"
+    stroke-width="2"
+  />
+}

@@ -34,6 +34,8 @@ pub fn Envelope.is_delivered(self) -> Bool { @landed_in == @home() }
 
 pub fn Envelope.has_looped(self) -> Bool { @turn is not none }
 
+pub fn Envelope.is_rescued(self) -> Bool { @is_delivered() and @has_looped() }
+
 pub fn Envelope.wait(self) -> Wait { @turn?.wait else 0 }
 
 pub fn Envelope.is_in_flight(self, now: Int) -> Bool {

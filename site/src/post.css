@@ -2,7 +2,6 @@
 .paper { fill: #fffdf7; stroke-width: 3; }
 .flap { fill: #f1e5cc; stroke: #cdbb98; }
 .letter text { fill: var(--ink); font: italic 700 12px var(--font-heading); text-anchor: middle; }
-.postmark { fill: none; stroke: #23585c; stroke-width: 2; }
 
 .tray rect { fill: #0d2629; stroke: #7fb0ac; stroke-width: 2; }
 .tray path { fill: none; stroke: #7fb0ac; stroke-width: 6; stroke-linecap: round; }

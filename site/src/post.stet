@@ -1,6 +1,6 @@
 // The envelopes in flight, and the trays where some of them wait.
 import ./curve { Point }
-import ./emblems { Seal }
+import ./emblems { Postmark, Seal }
 import ./envelope { Envelope }
 import ./game
 import ./layout { Layout, width }
@@ -89,9 +89,7 @@ view Letter(envelope: Envelope, at: Point, tilt: F64) {
       <path class="flap" d="M-29 -21L0 0L29 -21"/>
       <Seal house={@household.home} radius={14.0} y={-6.0}/>
       <text y="19">{@household.surname}</text>
-      if envelope.has_looped() {
-        <path class="postmark" d="M14 -12q5 -4 10 0t10 0M14 -6q5 -4 10 0t10 0M14 0q5 -4 10 0t10 0"/>
-      }
+      if envelope.has_looped() { <Postmark x={14.0} y={-6.0}/> }
     </g>
   </g>
 }

@@ -11,6 +11,7 @@ text { fill: var(--ink); font-family: var(--font-heading); text-anchor: middle; 
 .plates { stroke: #cdbb98; stroke-width: 4; stroke-linecap: round; }
 .name-card { fill: white; stroke: var(--brass); }
 .surname { font-size: 17px; font-style: italic; }
+.second-post text { font-size: 21px; font-style: italic; font-variant-numeric: lining-nums; }
 .missed .surname { fill: #7d6f6a; text-decoration: line-through; }
 .instead { fill: var(--wax); font-size: 15px; font-weight: 700; }
 

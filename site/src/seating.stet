@@ -1,12 +1,12 @@
 // The picture of who turned up.
 import ./animals { Goat, Goose }
 import ./curve { Point }
-import ./emblems { Seal }
+import ./emblems { Postmark, Seal }
 import ./guests { Mailbox }
 import ./layout { height, width }
 import ./people { Guests, Stranger }
 import ./round { Round }
-import ./turnout { Place, banquets, headline, verdict }
+import ./turnout { Place, banquets, headline, second_post_note, verdict }
 import ./venue { Confetti, Venue }
 
 pub view Seating(sorted: Round) {
@@ -16,11 +16,21 @@ pub view Seating(sorted: Round) {
     <Venue is_cake_eaten={not sorted.post_in(:goat).is_empty()}/>
     <text class="headline" x="380" y="58">{headline(sorted)}</text>
     <text class="verdict" x="380" y="94">{verdict(sorted)}</text>
+    if second_post_note(sorted) is some(note) { <SecondPost note={note}/> }
     for index, banquet in @tables {
       <Table house={banquet.house} places={banquet.places} at={table_spot(index, @tables.size)}/>
     }
     if sorted.astray_count() == 0 { <Confetti/> }
   </svg>
+}
+
+// This card stands on the lawn, and explains the postmarks on the others.
+view SecondPost(note: Str) {
+  <g class="second-post" transform="translate(150 282)">
+    <rect class="name-card" x="-136" y="-18" width="272" height="36" rx="3"/>
+    <Postmark x={-127.0} y={1.0}/>
+    <text x="14" y="7">{note}</text>
+  </g>
 }
 
 // Tables stand in pairs, and an odd one goes in the middle.
@@ -45,6 +55,7 @@ view Table(house: Mailbox, places: [Place], at: Point) {
 // A household's two chairs and its place card.
 view Setting(place: Place, x: Int) {
   live look = Int(place.household)
+  live card_height = if place.came_by_second_post { 42 } else { 24 }
 
   <g
     class="place"
@@ -69,8 +80,9 @@ view Setting(place: Place, x: Int) {
       :nobody => {}
     }
     <path class="plates" d="M-29 2H-9M9 2H29"/>
-    <rect class="name-card" x="-33" y="11" width="66" height="24" rx="2"/>
+    <rect class="name-card" x="-33" y="11" width="66" height={@card_height} rx="2"/>
     <text class="surname" y="29">{place.household.surname}</text>
+    if place.came_by_second_post { <Postmark x={-10.0} y={43.0}/> }
     <text class="instead" y="50">{instead(place.sitter)}</text>
   </g>
 }

@@ -1,6 +1,10 @@
 import test_tabs { BrowserTab, css, wait }
 import ./guests { Household, Mailbox }
-import ./playing { follow_hints, in_flight, letter, open_game, place_of, set_lever, tally }
+import ./playing {
+  OneShuffle, follow_hints, in_flight, letter, open_game, place_of, set_lever, start_with_slips,
+  tally,
+}
+import ./shuffles { Shuffles }
 
 with test_tabs
 
@@ -16,6 +20,7 @@ test "after a perfect run, each household sits at its own house's table" {
   expect tab.texts(css("[data-house=sun] .surname")) == ["Endo", "Finch", "Gupta", "Haas"]
   expect tab.count(css(".place .person")) == 24 and tab.count(css(".missed")) == 0
   expect tab.count(css(".confetti")) > 0
+  expect tab.count(css(".postmark")) == 0 and not tab.has_text(css(".seating"), "second post")
 }
 
 test "a lever that's never held seats twelve geese, and one that's always held seats twelve goats" {
@@ -31,6 +36,7 @@ test "a lever that's never held seats twelve geese, and one that's always held s
     and tab.count(css(".instead", text: "a {animal}")) == 12
   expect tab.count(css(".place .person, .confetti")) == 0
   expect (tab.count(css(".cake.eaten")) == 1) == is_held
+  expect tab.count(css(".postmark")) == 0 and not tab.has_text(css(".seating"), "second post")
 }
 
 // Follows the hints to the end, except while one invitation passes the gate that's this far down.
@@ -57,7 +63,6 @@ test "a slip at the last gate puts a stranger in that household's place" {
   expect tab.count(css(".place[data-for=endo] .seal[data-house=leaf]")) == 1
 }
 
-// This slips on the last invitation, since an earlier one may come back level with another.
 test "a slip into a loop can be put right" {
   set_time_limit(120s)
   tab = open_game()
@@ -66,6 +71,25 @@ test "a slip into a loop can be put right" {
   play_with_one_slip(tab, in_flight(tab).reversed()[0], 405.0)
   expect tally(tab) == ["12", "0", "0"]
   expect tab.texts(css(".verdict")) == ["Everyone came, even if the post took the scenic route."]
+}
+
+test "each rescued invitation's place card has the postmark, and the picture counts them"
+    with Shuffles = OneShuffle { shuffle: 0 } {
+  set_time_limit(120s)
+  (slips, rescued) = each(
+    (List.filled(1, 3991), List<Text>.filled(1, "Joyce")),
+    ([11_051, 20_591], ["Abara", "Iqbal"]),
+  )
+  tab = open_game()
+  start_with_slips(tab, slips, until: slips[slips.size - 1])
+  follow_hints(tab, until: () => is_seated(tab))
+  expect tab.texts(css(".headline")) == ["12 of 12 households came"]
+  expect tab.texts(css(".second-post")) == ["{rescued.size} came by second post"]
+  expect tab.has_text(css(".seating"), "second post")
+  expect tab.texts(css(".place:has(.postmark) .surname")) == rescued
+  expect tab.name_of(css(".place[data-for={rescued[0].lower_ascii()}]"))
+    == "The {rescued[0]} household came, by second post."
+  expect tab.name_of(css(".place[data-for=doyle]")) == "The Doyle household came."
 }
 
 test "whatever a place's tooltip says is also drawn there, and not just as a color" {
@@ -88,7 +112,8 @@ test "whatever a place's tooltip says is also drawn there, and not just as a col
 
     who = if sender is some(house) { "{instead} from {house.title}" } else { instead }
     party = "the {tab.texts(css("{place} .surname"))[0]} household"
-    drawn = if who == "" { "{party} came." } else { "{who} came instead of {party}." }
+    how = if tab.count(css("{place} .postmark")) == 1 { ", by second post" } else { "" }
+    drawn = if who == "" { "{party} came{how}." } else { "{who} came instead of {party}." }
     expect tab.name_of(css(place)).lower_ascii() == drawn.lower_ascii()
     kinds_seen.add(instead)
   }

@@ -6,7 +6,7 @@ import ./weddings { Wedding }
 
 pub type Sitter = invited | neighbor(Mailbox) | goose | goat | nobody
 
-pub data Place { key household: Household, sitter: Sitter }
+pub data Place { key household: Household, sitter: Sitter, came_by_second_post: Bool }
 
 pub data Banquet { key house: Mailbox, places: List<Place> }
 
@@ -41,6 +41,7 @@ spec fn is_true_to(place: Place, house: Mailbox, round: Round) -> Bool {
     if envelope.invitation.household == place.household {
       place.sitter == sitter_for(envelope)
         and (place.sitter == :invited) == (envelope.landed_in == house)
+        and place.came_by_second_post == (envelope.landed_in == house and envelope.turn is not none)
     }
   }
 }
@@ -70,6 +71,7 @@ fn places_at(round: Round, house: Mailbox) -> List<Place> {
     .map(envelope => Place {
       household: envelope.invitation.household,
       sitter: sitter_for(envelope),
+      came_by_second_post: envelope.is_rescued(),
     })
     .sorted_by(place => place.household.surname)
 }
@@ -111,9 +113,18 @@ pub fn headline(round: Round) -> Text {
   "{round.delivered_count()} of {round.envelopes.size} households came"
 }
 
+pub fn second_post_note(round: Round) -> Text? {
+  spec came = round.envelopes.count(one => sitter_for(one) == :invited and one.turn is not none)
+  claim if came == 0 { result is none } else { result == "{came} came by second post" }
+
+  rescued = round.envelopes.count(envelope => envelope.is_rescued())
+  if rescued == 0 { none } else { "{rescued} came by second post" }
+}
+
 pub fn Place.story(self) -> Text {
   party = "the {@household.surname} household"
   match @sitter {
+    :invited if @came_by_second_post => "The {@household.surname} household came, by second post."
     :invited => "The {@household.surname} household came."
     :neighbor(house) => "A stranger from {house.title} came instead of {party}."
     :goose => "A goose came instead of {party}."

@@ -10,7 +10,8 @@ test "a place goes to whoever got its invitation" {
     "The Abara household came.",
     "A stranger from Sun Terrace came instead of the Bloom household.",
   ]
-  expect places_at(round, :sun) == [Place { household: :endo, sitter: :invited }]
+  expect places_at(round, :sun)
+    == [Place { household: :endo, sitter: :invited, came_by_second_post: false }]
   expect verdict(round) == "Nobody is going to mention the false mustache."
 }
 
