@@ -23,6 +23,10 @@ pub view Help() {
         <Icon name={icons.repeat}/>
         <span>"A spring gives a stray one more try. The second time, the animals get it."</span>
       </li>
+      <li>
+        <Icon name={icons.inbox}/>
+        <span>"On its way round, it waits in the tray until you have time to steer it home."</span>
+      </li>
     </ul>
     // A click doesn't take the focus, so that Enter goes on pressing the main button.
     <div class="settings" on.mousedown={event.prevent_default()}>

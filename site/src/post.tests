@@ -101,3 +101,7 @@ test "at every wedding, the trays are clear of the gates, the signs and the inco
     expect trays.size == 2 and not trays.any(tray => others.any(other => other.overlaps(tray)))
   }
 }
+
+test "the help explains the trays" {
+  expect open_game().has_text(css(".help"), "waits in the tray")
+}
