@@ -41,7 +41,7 @@ spec fn starts_gently(invitations: [Invitation], tangle: Tangle, cues: [Cue]) ->
     and every invitation in invitations { invitation.posted_at + tangle.feed.ms >= 1000 }
 }
 
-spec fn leaves_time_to_flip(cues: [Cue], flip_ms: Int) -> Bool {
+pub spec fn leaves_time_to_flip(cues: [Cue], flip_ms: Int) -> Bool {
   every earlier in cues {
     every later in cues {
       if earlier.at <= later.at and earlier.is_held != later.is_held {

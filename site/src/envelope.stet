@@ -34,9 +34,14 @@ pub fn Envelope.is_delivered(self) -> Bool { @landed_in == @home() }
 
 pub fn Envelope.has_looped(self) -> Bool { @turn is not none }
 
+// A spring has thrown it up, and it's not yet back at the first gate.
+pub fn Envelope.is_in_loop(self) -> Bool { @landed_in is none and @turn?.at == @due }
+
 pub fn Envelope.is_rescued(self) -> Bool { @is_delivered() and @has_looped() }
 
-pub fn Envelope.wait(self) -> Wait { @turn?.wait else 0 }
+pub fn Envelope.wait(self) -> Wait {
+  if @turn is some(turn) { turn.wait } else { 0 }
+}
 
 pub fn Envelope.is_in_flight(self, now: Int) -> Bool {
   @invitation.posted_at <= now and @landed_in is none

@@ -1,9 +1,10 @@
 // One batch being sorted: the clock, the lever and every envelope.
-import ./batch { Batch, fewest_in_flight }
-import ./cues { Cue, is_on_course, meets_cues, stays_on_course }
-import ./envelope { Envelope, Wait, after_falling }
+import ./batch { Batch, fewest_in_flight, leaves_time_to_flip }
+import ./cues { Cue, is_on_course, meets_cues }
+import ./envelope { Envelope, after_falling }
 import ./guests { Mailbox }
-import ./turns { are_in, plan_of, planned_cues, wait_for_turn }
+import ./traffic { after_running, all_stay_on_course, run }
+import ./turns { plan_of, planned_cues, turn_leads_home }
 
 pub type Round {
   pub readonly batch: Batch,
@@ -24,6 +25,9 @@ pub type Round {
     envelope.is_in(@batch.tangle) and (envelope.landed_in is none) == (envelope.due > @now)
   }
 
+  // However many have been given turns, there's time for every flip.
+  claim leaves_time_to_flip(plan_of(@envelopes, @batch), @batch.flip_ms)
+
 pub fn Round.new(take batch: Batch) -> Round {
   claim identical(result.batch, batch) and result.now == 0 and not result.is_held
   claim every envelope in result.envelopes {
@@ -41,8 +45,10 @@ pub spec fn Round.is_perfect_so_far(self) -> Bool {
 }
 
 // All the cues of the perfect run, and those of every turn that has been given.
+pub spec fn Round.plan(self) -> [Cue] { plan_of(@envelopes, @batch) }
+
 pub fn Round.cues(self) -> List<Cue> {
-  claim result == plan_of(@envelopes, @batch)
+  claim result == @plan()
 
   planned_cues(@envelopes, @batch)
 }
@@ -58,6 +64,7 @@ pub fn Round.set_lever(edit self, is_held: Bool) {
 pub fn Round.advance(edit self, until: Int) {
   require until >= @now
   claim @now == until and @is_held == old @is_held and identical(@batch, old @batch)
+  claim @envelopes == after_running(old @envelopes, @batch, @is_held, until)
   claim every index in 0..@envelopes.size {
     @envelopes[index] == after_falling(
       (old @envelopes)[index],
@@ -68,43 +75,34 @@ pub fn Round.advance(edit self, until: Int) {
     )
   }
 
-  // An envelope that has landed never turns up in a second mailbox.
-  claim every index in 0..@envelopes.size {
-    (old @envelopes)[index].landed_in is none or @envelopes[index] == (old @envelopes)[index]
+  claim terminates
+
+  // An envelope that has landed never turns up in a second mailbox, and a turn never changes.
+  claim every index, was in old @envelopes {
+    (was.landed_in is none or @envelopes[index] == was)
+      and (was.turn is none or @envelopes[index].turn == was.turn)
   }
 
   // A player who meets every cue can do as they like in between.
   claim if old @is_perfect_so_far() and meets_cues(@batch.cues, @is_held, old @now, until) {
     @is_perfect_so_far()
+  } by {
+    all_stay_on_course(old @envelopes, @batch, @batch.cues, @batch.cues, @is_held, old @now, until)
   }
 
-  // A turn depends on those before it, so the envelopes pass their stops in the order of time.
-  while first_due(@envelopes) is some(index) and @envelopes[index].due <= until {
-    wait = wait_at_stop(@envelopes[index], @envelopes, @batch)
-    @envelopes[index] = @envelopes[index].past_stop(@batch.tangle, @is_held, wait: wait)
+  // Nor does that player lose an envelope that's on course, whatever has become of the others.
+  claim if meets_cues(old @plan(), @is_held, old @now, until) {
+    every index, was in old @envelopes {
+      if is_on_course(was, @batch.tangle, old @plan()) {
+        is_on_course(@envelopes[index], @batch.tangle, @plan())
+      }
+    }
+  } by {
+    all_stay_on_course(old @envelopes, @batch, old @plan(), @plan(), @is_held, old @now, until)
   }
 
+  @envelopes = run(@envelopes, @batch, @is_held, until)
   @now = until
-}
-
-// Which envelope is the next to reach a stop. Of two that are level, it's the one posted first.
-fn first_due(envelopes: [Envelope]) -> Int? {
-  var first: Int? = none
-  for index, envelope in envelopes {
-    if envelope.landed_in is not none { continue }
-    if first is some(best) and envelopes[best].due <= envelope.due { continue }
-    first = index
-  }
-
-  first
-}
-
-fn wait_at_stop(envelope: Envelope, envelopes: [Envelope], batch: Batch) -> Wait {
-  proved require envelope.is_in(batch.tangle) and are_in(envelopes, batch)
-
-  :spring(spring) = batch.tangle.stops[envelope.chute.to] else return 0
-  if envelope.has_looped() { return 0 }
-  wait_for_turn(envelope.invitation, envelope.due + spring.up.ms, envelopes, batch)
 }
 
 // Moves the clock on to `until`, and works the lever as a perfect player would.
@@ -182,9 +180,17 @@ pub proof fn a_perfect_run_delivers_everything(round: Round) {
   }
 }
 
+// Once a spring has thrown an envelope up, the cues lead it home.
+pub proof fn a_second_chance_is_real(round: Round, envelope: Envelope) {
+  require round.envelopes.has(envelope) and envelope.is_in_loop()
+  claim is_on_course(envelope, round.batch.tangle, round.plan())
+
+  turn_leads_home(envelope, round.envelopes, round.batch)
+}
+
 pub proof fn every_envelope_lands(round: Round) {
   claim every envelope in round.envelopes {
-    if round.now >= envelope.invitation.deadline(round.batch.tangle) {
+    if round.now >= envelope.invitation.deadline(round.batch.tangle) + envelope.wait() {
       envelope.landed_in is not none
     }
   }

@@ -10,10 +10,9 @@ pub fn ms_before_tray(chute: Chute) -> Int { chute.ms * percent_before_tray / 10
 
 // How much of its wait the envelope still has ahead of it.
 pub fn wait_left(envelope: Envelope, now: Int) -> Int {
-  turn = envelope.turn else return 0
-  if turn.at != envelope.due { return 0 }
-  leaves_at = turn.at - (envelope.chute.ms - ms_before_tray(envelope.chute))
-  (leaves_at - now).clamp(0, turn.wait)
+  if not envelope.is_in_loop() { return 0 }
+  leaves_at = envelope.due - (envelope.chute.ms - ms_before_tray(envelope.chute))
+  (leaves_at - now).clamp(0, envelope.wait())
 }
 
 // How far along its chute the envelope is, as the time that it takes to travel that far.

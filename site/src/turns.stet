@@ -1,6 +1,6 @@
 // When an envelope that a spring has thrown up may come back to the first gate.
-import ./batch { Batch }
-import ./cues { Cue, cues_ahead, way_home }
+import ./batch { Batch, leaves_time_to_flip }
+import ./cues { Cue, cues_ahead, goes_the_same_way, is_on_course, way_home }
 import ./envelope { Envelope, Invitation, Wait }
 
 // As in batch.stet, the spec functions have their own sums, so that a slip in the search can't
@@ -12,6 +12,10 @@ pub spec fn are_in(envelopes: [Envelope], batch: Batch) -> Bool {
 
 // The invitation's cues on the perfect run, each timed from its arrival at the first gate.
 spec fn route_of(invitation: Invitation, batch: Batch) -> [Cue] {
+  opaque
+
+  claim every step in result { 0 <= step.at <= 1 << 32 }
+
   posted = Envelope(invitation, batch.tangle)
   way_home(posted, batch.tangle, batch.cues).map(cue => Cue { ..cue, at: cue.at - posted.due })
 }
@@ -25,9 +29,26 @@ spec fn cues_of_turn(envelope: Envelope, batch: Batch) -> [Cue] {
 
 // All the cues of the perfect run, and those of every turn that has been given.
 pub spec fn plan_of(envelopes: [Envelope], batch: Batch) -> [Cue] {
+  opaque
+
   require are_in(envelopes, batch)
+  claim every cue in batch.cues { result.has(cue) }
+  claim every envelope in envelopes {
+    every cue in cues_of_turn(envelope, batch) { result.has(cue) }
+  }
+
+  claim every cue in result {
+    batch.cues.has(cue) or any envelope in envelopes { cues_of_turn(envelope, batch).has(cue) }
+  }
 
   batch.cues + envelopes.flat_map(envelope => cues_of_turn(envelope, batch))
+}
+
+spec fn has_room_at_first_gate(time: Int, envelopes: [Envelope], batch: Batch) -> Bool {
+  every other in envelopes {
+    (time - (other.invitation.posted_at + batch.tangle.feed.ms)).abs() >= batch.flip_ms
+      and (if other.turn is some(turn) { (time - turn.at).abs() >= batch.flip_ms })
+  }
 }
 
 // Whether this would be a fair time for the invitation to reach the first gate again.
@@ -39,16 +60,35 @@ pub spec fn is_fair(
 ) -> Bool {
   require are_in(envelopes, batch)
 
-  has_room_at_first_gate = every other in envelopes {
-    (time - (other.invitation.posted_at + batch.tangle.feed.ms)).abs() >= batch.flip_ms
-      and (if other.turn is some(turn) { (time - turn.at).abs() >= batch.flip_ms })
-  }
-
-  has_room_at_first_gate and every step in route_of(invitation, batch) {
+  has_room_at_first_gate(time, envelopes, batch) and every step in route_of(invitation, batch) {
     every cue in plan_of(envelopes, batch) {
       cue.is_held == step.is_held or (time + step.at - cue.at).abs() >= batch.flip_ms
     }
   }
+}
+
+// Tries a millisecond at a time, starting with a wait of `least`.
+pub spec fn first_fair_wait(
+  least: Wait,
+  invitation: Invitation,
+  soonest: Int,
+  envelopes: [Envelope],
+  batch: Batch,
+) -> Wait {
+  require are_in(envelopes, batch)
+  claim least <= result
+  claim result == Wait.max_value() or is_fair(soonest + result, invitation, envelopes, batch)
+  claim every time in soonest + least..soonest + result {
+    not is_fair(time, invitation, envelopes, batch)
+  }
+
+  decreases Wait.max_value() - least
+
+  if least == Wait.max_value() or is_fair(soonest + least, invitation, envelopes, batch) {
+    return least
+  }
+
+  first_fair_wait(least + 1, invitation, soonest, envelopes, batch)
 }
 
 // The shortest wait after which it's fair, for an invitation that could be back at `soonest`.
@@ -63,26 +103,75 @@ pub fn wait_for_turn(
   claim every time in soonest..soonest + result { not is_fair(time, invitation, envelopes, batch) }
   claim terminates
 
-  var turn = soonest
-  for busy in busy_times(invitation, envelopes, batch).sorted() {
-    if (turn - busy).abs() < batch.flip_ms { turn = busy + batch.flip_ms }
+  Wait(first_clear_of(busy_times(invitation, envelopes, batch), soonest, batch.flip_ms) - soonest)
+}
+
+spec fn is_clear_of(times: [Int], time: Int, gap: Int) -> Bool {
+  every other in times { (time - other).abs() >= gap }
+}
+
+fn first_clear_of(times: [Int], soonest: Int, gap: Int) -> Int {
+  claim result >= soonest and is_clear_of(times, result, gap)
+  claim every time in soonest..result { not is_clear_of(times, time, gap) }
+
+  in_order = times.sorted()
+  var clear = soonest
+  for index, busy in in_order {
+    invariant clear >= soonest and is_clear_of(in_order[..index], clear, gap)
+    invariant every time in soonest..clear { not is_clear_of(times, time, gap) }
+
+    if (clear - busy).abs() < gap { clear = busy + gap }
   }
 
-  Wait(turn - soonest)
+  clear
 }
 
 // Each turn that would bring the invitation level with another, either at the first gate or at a
 // cue that needs the opposite.
 fn busy_times(invitation: Invitation, envelopes: [Envelope], batch: Batch) -> List<Int> {
   proved require are_in(envelopes, batch)
+  claim every time: Int {
+    is_fair(time, invitation, envelopes, batch) == is_clear_of(result, time, batch.flip_ms)
+  }
 
-  cues = planned_cues(envelopes, batch)
-  arrivals = envelopes.map(other => other.invitation.posted_at + batch.tangle.feed.ms)
-  turns = envelopes.filter_map(other => other.turn?.at)
-  clashes = route(invitation, batch)
-    .flat_map(step => cues.filter(cue => cue.is_held != step.is_held).map(cue => cue.at - step.at))
+  arrivals = first_gate_times(envelopes, batch)
+  clashes = clashing_times(route(invitation, batch), planned_cues(envelopes, batch))
+  arrivals + clashes
+}
 
-  arrivals + turns + clashes
+fn first_gate_times(envelopes: [Envelope], batch: Batch) -> List<Int> {
+  claim every time: Int {
+    is_clear_of(result, time, batch.flip_ms) == has_room_at_first_gate(time, envelopes, batch)
+  }
+
+  var times = List<Int>()
+  for index, envelope in envelopes {
+    invariant every time: Int {
+      is_clear_of(times, time, batch.flip_ms)
+        == has_room_at_first_gate(time, envelopes[..index], batch)
+    }
+
+    times.push(envelope.invitation.posted_at + batch.tangle.feed.ms)
+    if envelope.turn is some(turn) { times.push(turn.at) }
+  }
+
+  times
+}
+
+fn clashing_times(steps: [Cue], cues: [Cue]) -> List<Int> {
+  claim every step in steps {
+    every cue in cues { cue.is_held == step.is_held or result.has(cue.at - step.at) }
+  }
+
+  claim every time in result {
+    any step in steps {
+      any cue in cues { cue.is_held != step.is_held and time == cue.at - step.at }
+    }
+  }
+
+  steps.flat_map(
+    step => cues.filter(cue => cue.is_held != step.is_held).map(cue => cue.at - step.at)
+  )
 }
 
 pub fn planned_cues(envelopes: [Envelope], batch: Batch) -> List<Cue> {
@@ -103,4 +192,41 @@ fn route(invitation: Invitation, batch: Batch) -> List<Cue> {
 
   posted = Envelope(invitation, batch.tangle)
   cues_ahead(posted, batch.tangle, batch.cues).map(cue => cue.delayed(-posted.due))
+}
+
+// Passing a stop takes no cue out of the plan, and a fair turn leaves time for every flip.
+pub proof fn plan_grows_fairly(before: [Envelope], after: [Envelope], index: Int, batch: Batch) {
+  require are_in(before, batch) and are_in(after, batch)
+  require 0 <= index < before.size and after.size == before.size
+  require every other in 0..before.size { other == index or after[other] == before[other] }
+  require after[index].invitation == before[index].invitation
+  require after[index].turn == before[index].turn
+    or (before[index].turn is none
+      and after[index].turn is some(turn)
+      and is_fair(turn.at, before[index].invitation, before, batch))
+  require leaves_time_to_flip(plan_of(before, batch), batch.flip_ms)
+  claim every cue in plan_of(before, batch) { plan_of(after, batch).has(cue) }
+  claim leaves_time_to_flip(plan_of(after, batch), batch.flip_ms)
+
+  spec added = cues_of_turn(after[index], batch)
+  prove every cue in plan_of(after, batch) { plan_of(before, batch).has(cue) or added.has(cue) }
+  prove leaves_time_to_flip(added, batch.flip_ms)
+}
+
+// From the spring to the first gate, an envelope's turn has it on course.
+pub proof fn turn_leads_home(envelope: Envelope, envelopes: [Envelope], batch: Batch) {
+  require are_in(envelopes, batch) and envelopes.has(envelope)
+  require batch.invitations.has(envelope.invitation) and envelope.is_in_loop()
+  require leaves_time_to_flip(plan_of(envelopes, batch), batch.flip_ms)
+  claim is_on_course(envelope, batch.tangle, plan_of(envelopes, batch))
+
+  spec posted = Envelope(envelope.invitation, batch.tangle)
+  goes_the_same_way(
+    posted,
+    envelope,
+    envelope.due - posted.due,
+    batch.tangle,
+    batch.cues,
+    plan_of(envelopes, batch),
+  )
 }
