@@ -120,7 +120,6 @@ pub proof fn goes_the_same_way(
   decreases ahead.stops_left(tangle)
 
   if ahead.landed_in is none and cued_lever(ahead, tangle, cues) is some(is_held) {
-    prove cued_lever(behind, tangle, later_cues) == is_held
     goes_the_same_way(
       ahead.past_stop(tangle, is_held),
       behind.past_stop(tangle, is_held),

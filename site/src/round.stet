@@ -44,9 +44,9 @@ pub spec fn Round.is_perfect_so_far(self) -> Bool {
   every envelope in @envelopes { is_on_course(envelope, @batch.tangle, @batch.cues) }
 }
 
-// All the cues of the perfect run, and those of every turn that has been given.
 pub spec fn Round.plan(self) -> [Cue] { plan_of(@envelopes, @batch) }
 
+// All the cues of the perfect run, and those of every turn that has been given.
 pub fn Round.cues(self) -> List<Cue> {
   claim result == @plan()
 

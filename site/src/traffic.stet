@@ -95,6 +95,7 @@ pub spec fn after_running(
   after_running(after_stop(first, envelopes, batch, is_held), batch, is_held, until)
 }
 
+// A round calls this for each frame and each flip.
 pub fn run(start: [Envelope], batch: Batch, is_held: Bool, until: Int) -> List<Envelope> {
   proved require are_in(start, batch) and start.size == batch.invitations.size
   proved require leaves_time_to_flip(plan_of(start, batch), batch.flip_ms)

@@ -117,6 +117,7 @@ fn first_clear_of(times: [Int], soonest: Int, gap: Int) -> Int {
   in_order = times.sorted()
   var clear = soonest
   for index, busy in in_order {
+    // One pass is enough: it never steps back near an earlier time, or over a clear moment.
     invariant clear >= soonest and is_clear_of(in_order[..index], clear, gap)
     invariant every time in soonest..clear { not is_clear_of(times, time, gap) }
 
@@ -127,7 +128,7 @@ fn first_clear_of(times: [Int], soonest: Int, gap: Int) -> Int {
 }
 
 // Each turn that would bring the invitation level with another, either at the first gate or at a
-// cue that needs the opposite.
+// cue that needs the opposite. A turn is fair if it's the flip time from all of these.
 fn busy_times(invitation: Invitation, envelopes: [Envelope], batch: Batch) -> List<Int> {
   proved require are_in(envelopes, batch)
   claim every time: Int {
@@ -145,12 +146,7 @@ fn first_gate_times(envelopes: [Envelope], batch: Batch) -> List<Int> {
   }
 
   var times = List<Int>()
-  for index, envelope in envelopes {
-    invariant every time: Int {
-      is_clear_of(times, time, batch.flip_ms)
-        == has_room_at_first_gate(time, envelopes[..index], batch)
-    }
-
+  for envelope in envelopes {
     times.push(envelope.invitation.posted_at + batch.tangle.feed.ms)
     if envelope.turn is some(turn) { times.push(turn.at) }
   }
