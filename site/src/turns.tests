@@ -2,7 +2,7 @@ import ./guests { Household, Mailbox }
 import ./round { Round }
 import ./routes { arrivals_ahead, wants_held }
 import ./samples { chute }
-import ./scheduler { Shuffle, schedule }
+import ./scheduler { Shuffle, schedule, shuffle_count }
 import ./tangle { Gate, Spring, Tangle }
 import ./weddings { Wedding }
 
@@ -89,6 +89,18 @@ test "with the lever held throughout at the Castle, the goat gets all 24" {
   round.set_lever(true)
   round.advance(100_000)
   expect round.post_in(:goat).size == 24 and last_landing(round) == 75_375
+}
+
+test "with the lever never moved, no envelope in any shuffle waits as long as a minute" {
+  set_time_limit(120s)
+  wedding = each(Wedding.all)
+  is_held = each(false, true)
+  for shuffle in 0..shuffle_count {
+    var round = Round(schedule(wedding, shuffle))
+    round.set_lever(is_held)
+    round.advance(120_000)
+    expect round.is_over() and round.envelopes.all(one => one.wait() < 60_000)
+  }
 }
 
 // Abara's misses the second gate and Bloom's the first, which brings both to a spring at 3000.
