@@ -60,11 +60,18 @@ changes, so an envelope may leave before one that has waited longer.
 ### Proved, whatever the player does
 
 - The lever throws every gate, and a reversed gate goes the other way.
-- An envelope spends exactly each chute's time in it, and none at a stop.
+- An envelope spends exactly each chute's time in it, and none at a stop, apart from one wait in its
+  loop.
 - It takes the side that its gate is on at the millisecond that it arrives. An earlier or a later
-  flip doesn't turn it, and it makes no difference how time is cut into frames.
+  flip doesn't turn it.
+- How time is cut into frames makes no difference to any turn or landing.
+- A turn is the first millisecond that meets the two conditions above, and ties go to the one posted
+  first. It never changes, and no envelope waits twice.
+- Once a spring has thrown an envelope up, the cues of its turn lead it home. A player who meets the
+  cues of the perfect run and of every turn loses no envelope that's on course, and any two of those
+  cues that need a flip between them are the wedding's flip time apart, however many are waiting.
 - Every envelope lands in exactly one mailbox, after one loop at most. None is lost, copied, or left
-  circling for ever.
+  circling or waiting for ever.
 - At least three envelopes are in flight, from the start until the last is posted.
 - A player who has the lever right at each of the batch's cues delivers everything, whatever they do
   in between. A cue is an instant at which an envelope on the perfect run reaches a gate.
@@ -72,6 +79,8 @@ changes, so an envelope may leave before one that has waited longer.
   no other household has any. It sits there exactly when its invitation landed at its own house.
   Otherwise whoever got the invitation does.
 - The delivered and astray counts, and the picture's headline, go by where the envelopes landed.
+- A place is marked as by second post exactly when its invitation looped and then got home. The
+  picture's note counts those, and there's no note if there are none.
 - While the player is sorting, a press or a release first moves the envelopes on to the time of its
   own stamp, even between two frames. This proof relies on Stet's experimental model of a page.
 - The clock never goes back, and never gets over a tenth of a second past the last frame.
@@ -86,7 +95,7 @@ on. None says what's drawn, or that the clock keeps pace with real time.
 A search proposes each batch, and a check accepts or refuses it as the page runs. It's proved that in
 any batch that it accepts:
 
-- The cues lead every envelope home, so a perfect run exists.
+- The cues lead every envelope straight home, with no loop, so a perfect run exists.
 - Two cues that need a flip between them are at least 400 ms apart, and none comes in the first
   second. Each earlier wedding allows longer, up to 800 ms.
 - Each envelope is for a different household.
@@ -100,8 +109,7 @@ wedding's batch is for that wedding's tangle.
 ### Only tested
 
 - That the search finds a batch. Each wedding has 100 shuffles, and a test wins all 500 while being
-  199 ms early or late on every flip. In each, the whole wedding is invited, the perfect run has no
-  loop, and no cue is idle.
+  199 ms early or late on every flip. In each, the whole wedding is invited, and no cue is idle.
 - That every batch ends at least a tenth quicker than it began: the last four gaps between invitations
   average at most nine tenths of what the first three average. A test measures all 500.
 - That keys, the mouse and a finger reach the rules with the right time, to the millisecond. The test
@@ -112,10 +120,18 @@ wedding's batch is for that wedding's tangle.
   the lever, whatever its other buttons do.
 - That hiding the tab, or losing the focus to another window, pauses the game.
 - That following the hints wins all 500 shuffles, and that on a perfect run they're exactly the coming
-  cues. After random slips, they lose no envelope that's still on course.
+  cues. After random slips, they lose no envelope that's still on course, or that has a turn.
+- That in all 500, the hints rescue any one envelope that's sent from its second gate into a spring,
+  and lose no other, with the wedding's flip time for every flip.
+- That waits are of a sensible length. With the lever never moved, none in the 500 is as long as a
+  minute. The proofs only say that a wait ends, and the page would stop at one of over 49 days.
+- That an envelope keeps its speed round a loop, and lies still in the tray for just its wait, at
+  least a second before the first gate. That a tray shows the next three in order, and counts the rest.
+- That the trays cover no gate, hint or incoming post at 375 by 553: empty at every wedding, and with
+  11 waiting at the Castle.
 - That a flip, a delivery and a stray each start their own sound, unless Sound is off.
 - The saved results, and what's drawn: the chutes, the gates' arrows, the tallies and the seating
-  picture.
+  picture, with its postmarks.
 - That everything fits, with no overlap and with a lever at least 44 pixels high: in every phase at
   375 by 553, 360 by 640 and 390 by 664, and before the start in a range of other windows.
 - After every event in every page test: that the tangle on show is the one being played, that the
@@ -134,6 +150,8 @@ wedding's batch is for that wedding's tangle.
 - A perfect run needs no loop. Steering a stray to a spring isn't promised, and the hints for that
   give way to envelopes on course. The post doesn't come more slowly to make room for rescues, and a
   looped envelope may briefly cover another.
+- A tray is about halfway round its loop. Its front place is in the loop itself, so an envelope that
+  has no wait passes over the one that's lying there.
 - A flip in the very millisecond of an arrival is too late. One that the browser reports after a
   later frame counts from that frame.
 - If the page stalls for over a tenth of a second, the envelopes wait for it, even if a key is held.
@@ -148,9 +166,9 @@ site in Chromium, for what a page test can't do, and need Python 3.10 or later.
 
 | Part | Files |
 |-|-|
-| The proved rules | tangle, envelope, cues, batch, round, turnout, stopwatch |
-| Other plain logic | guests, weddings, layout, curve, routes, scheduler, arrivals |
-| State | game, frames, saved, sound |
+| The proved rules | tangle, envelope, cues, batch, turns, traffic, round, turnout, stopwatch |
+| Other plain logic | guests, weddings, layout, curve, routes, scheduler, arrivals, trays |
+| State | game, frames, shuffles, saved, sound |
 | The post room | board, machine, post, hints, mailboxes, emblems, animals |
 | The wedding | seating, venue, people |
 | The controls | app, lever, desk, picker, help |
