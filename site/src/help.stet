@@ -25,7 +25,7 @@ pub view Help() {
       </li>
       <li>
         <Icon name={icons.inbox}/>
-        <span>"On its way round, it waits in the tray until you have time to steer it home."</span>
+        <span>"In a loop, a stray waits in the tray until you have time to steer it home."</span>
       </li>
     </ul>
     // A click doesn't take the focus, so that Enter goes on pressing the main button.
