@@ -74,6 +74,17 @@ test "a turn is hinted from gate to gate, until its envelope takes a wrong one" 
     == (if is_wrong { [] } else { [Cue { at: 24_291, is_held: true }] })
 }
 
+test "an express is hinted from gate to gate, like any other envelope that has a turn" {
+  var round = slipped(schedule(:elopement, 0), 36_346), hinted = List<Cue>()
+  while not round.is_over() {
+    hinted.append(cues_for(round, :finch).filter(cue => not hinted.has(cue)))
+    follow_hint(edit round)
+  }
+
+  expect hinted.map(cue => (cue.at, cue.is_held))
+    == [(41_445, true), (43_936, false), (45_847, true)]
+}
+
 fn cues_for(round: Round, household: Household) -> List<Cue> {
   upcoming(round).filter(arrival => arrival.household == household).map(arrival => arrival.cue)
 }

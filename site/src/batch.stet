@@ -85,6 +85,11 @@ pub spec fn is_busy(invitations: [Invitation], tangle: Tangle) -> Bool {
   }
 }
 
+// The express service opens as the last invitation first reaches the first gate.
+pub fn Batch.express_from(self) -> Int {
+  @invitations[@invitations.size - 1].posted_at + @tangle.feed.ms
+}
+
 pub fn ends_bar(index: Size, count: Size) -> Bool { (count - 1 - index) % gaps_in_bar == 0 }
 
 // Whether a whole bar that begins at `start`, and ends at this time, is quicker than the one

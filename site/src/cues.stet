@@ -144,16 +144,18 @@ pub proof fn stays_on_course(
   cues: [Cue],
   is_held: Bool,
   wait: Wait,
+  express_from: Int,
   from: Int,
   until: Int,
 ) {
   require envelope.is_in(tangle) and is_on_course(envelope, tangle, cues)
   require envelope.landed_in is not none or envelope.due > from
   require meets_cues(cues, is_held, from, until)
-  claim is_on_course(after_falling(envelope, tangle, is_held, wait, until), tangle, cues)
+  claim is_on_course(after_falling(envelope, tangle, is_held, wait, express_from, until), tangle, cues)
   decreases envelope.stops_left(tangle)
 
   if envelope.landed_in is none and envelope.due <= until {
-    stays_on_course(envelope.past_stop(tangle, is_held), tangle, cues, is_held, wait, from, until)
+    spec next = envelope.past_stop(tangle, is_held)
+    stays_on_course(next, tangle, cues, is_held, wait, express_from, from, until)
   }
 }

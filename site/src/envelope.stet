@@ -1,6 +1,6 @@
 // How one envelope moves through the tangle.
 import ./guests { Household, Mailbox }
-import ./tangle { Chute, Gate, Tangle, longest_chute }
+import ./tangle { Chute, Gate, Spring, Tangle, express_ms, longest_chute }
 
 pub data Invitation { household: Household, posted_at: i32 }
 
@@ -53,7 +53,7 @@ pub spec fn Envelope.is_in(self, tangle: Tangle) -> Bool {
     and @due + @stops_left(tangle) * longest_chute <= @invitation.deadline(tangle) + @wait()
     and @due + tangle.least_fall(@chute.to) >= @invitation.earliest_landing(tangle)
     and (@landed_in is none or tangle.stops[@chute.to] is :mailbox(_))
-    and @invitation.posted_at <= @due
+    and @invitation.posted_at + tangle.feed.ms <= @due
     and (if @turn is some(turn) {
       @invitation.posted_at <= turn.at <= @due and (turn.at < @due or @chute.to == tangle.feed.to)
     })
@@ -75,9 +75,22 @@ pub spec fn Envelope.stops_left(self, tangle: Tangle) -> Int {
   tangle.stops.size - @chute.to + (if @has_looped() { 0 } else { tangle.stops.size })
 }
 
+// The loop as the envelope would take it, if this spring threw it up. An express follows the same
+// line in less time.
+pub fn Envelope.way_up(self, spring: Spring, express_from: Int?) -> Chute {
+  is_express = express_from is some(opens) and @due >= opens
+  if is_express { Chute { ..spring.up, ms: express_ms } } else { spring.up }
+}
+
 // The envelope just after it reaches the end of its chute, with the lever as it is at that instant.
-// If a spring throws it up, it's to spend `wait` in the tray.
-pub fn Envelope.past_stop(self, tangle: Tangle, is_held: Bool, wait: Wait = 0) -> Envelope {
+// If a spring throws it up, it's to spend `wait` in the tray, and goes by express if that's open.
+pub fn Envelope.past_stop(
+  self,
+  tangle: Tangle,
+  is_held: Bool,
+  wait: Wait = 0,
+  express_from: Int? = none,
+) -> Envelope {
   proved require @is_in(tangle) and @landed_in is none
   claim result.is_in(tangle) and result.invitation == @invitation
   claim 0 <= result.stops_left(tangle) < @stops_left(tangle)
@@ -93,8 +106,8 @@ pub fn Envelope.past_stop(self, tangle: Tangle, is_held: Bool, wait: Wait = 0) -
   claim match tangle.stops[@chute.to] {
     :gate(gate) => result.landed_in is none
       and result.chute == (if gate.side(is_held) == :left { gate.left } else { gate.right })
-    :spring(spring) =>
-      result.landed_in is none and result.chute == (if is_thrown { spring.up } else { spring.down })
+    :spring(spring) => result.landed_in is none
+      and result.chute == (if is_thrown { @way_up(spring, express_from) } else { spring.down })
     :mailbox(mailbox) => result.landed_in == mailbox and result.chute == @chute
   }
 
@@ -102,8 +115,9 @@ pub fn Envelope.past_stop(self, tangle: Tangle, is_held: Bool, wait: Wait = 0) -
     :gate(gate) => @entering(gate.open_chute(is_held))
     :spring(spring) if @has_looped() => @entering(spring.down)
     :spring(spring) => {
-      turn = Turn { at: @due + spring.up.ms + wait, wait }
-      Envelope { ..self, chute: spring.up, due: turn.at, turn }
+      chute = @way_up(spring, express_from)
+      turn = Turn { at: @due + chute.ms + wait, wait }
+      Envelope { ..self, chute, due: turn.at, turn }
     }
     :mailbox(mailbox) => Envelope { ..self, landed_in: mailbox }
   }
@@ -120,6 +134,7 @@ pub spec fn after_falling(
   tangle: Tangle,
   is_held: Bool,
   wait: Wait,
+  express_from: Int,
   until: Int,
 ) -> Envelope {
   require envelope.is_in(tangle)
@@ -130,7 +145,8 @@ pub spec fn after_falling(
   decreases envelope.stops_left(tangle)
 
   if envelope.landed_in is not none or envelope.due > until { return envelope }
-  after_falling(envelope.past_stop(tangle, is_held, wait: wait), tangle, is_held, wait, until)
+  next = envelope.past_stop(tangle, is_held, wait: wait, express_from: express_from)
+  after_falling(next, tangle, is_held, wait, express_from, until)
 }
 
 // No envelope is misdirected by where the lever was a millisecond before it arrived, or by where it
@@ -143,15 +159,16 @@ pub proof fn only_the_instant_of_arrival_counts(
   held_on_arrival: Bool,
   held_after: Bool,
   wait: Wait,
+  express_from: Int,
   later: Int,
 ) {
   require envelope.is_in(tangle) and envelope.landed_in is none
   require tangle.stops[envelope.chute.to] == :gate(gate)
 
   spec taken = if held_on_arrival != gate.is_reversed { gate.right } else { gate.left }
-  spec nearing = after_falling(envelope, tangle, held_before, wait, envelope.due - 1)
-  spec arrived = after_falling(nearing, tangle, held_on_arrival, wait, envelope.due)
-  spec beyond = after_falling(arrived, tangle, held_after, wait, later)
+  spec nearing = after_falling(envelope, tangle, held_before, wait, express_from, envelope.due - 1)
+  spec arrived = after_falling(nearing, tangle, held_on_arrival, wait, express_from, envelope.due)
+  spec beyond = after_falling(arrived, tangle, held_after, wait, express_from, later)
   claim nearing == envelope
   claim arrived.chute == taken and arrived.due == envelope.due + taken.ms
   claim if later < envelope.due + taken.ms { beyond == arrived }

@@ -71,6 +71,7 @@ pub fn Round.advance(edit self, until: Int) {
       @batch.tangle,
       @is_held,
       @envelopes[index].wait(),
+      @batch.express_from(),
       until,
     )
   }

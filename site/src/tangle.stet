@@ -6,6 +6,9 @@ import ./guests { Mailbox }
 pub const longest_chute = 30_000
 const most_stops = 100
 
+// An express goes round any loop in this time.
+pub const express_ms = 3000
+
 pub type Side = left | right
 
 // A chute leads to the stop whose index is `to`. Its id only tells the drawing which one it is.
@@ -66,7 +69,7 @@ pub fn Tangle.loops(self) -> List<Chute> {
   @stops.filter_map(stop => if stop is :spring(spring) { some(spring.up) } else { none })
 }
 
-// No envelope gets from this stop to a mailbox in less time.
+// At the ordinary speed, no envelope gets from this stop to a mailbox in less time.
 pub spec fn Tangle.least_fall(self, index: Int) -> Int {
   require 0 <= index < @stops.size
   claim 0 <= result <= (@stops.size - index) * longest_chute

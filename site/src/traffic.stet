@@ -3,6 +3,7 @@
 import ./batch { Batch, leaves_time_to_flip }
 import ./cues { Cue, goes_the_same_way, is_on_course, meets_cues, stays_on_course }
 import ./envelope { Envelope, Wait, after_falling }
+import ./tangle { Spring }
 import ./turns { are_in, first_fair_wait, is_fair, plan_grows_fairly, plan_of, wait_for_turn }
 
 // Which envelope is the next to reach a stop.
@@ -31,12 +32,18 @@ fn first_due(envelopes: [Envelope]) -> Int? {
   first
 }
 
+// When the envelope would be back at the first gate from this spring, if it had no wait.
+spec fn soonest_back(envelope: Envelope, spring: Spring, batch: Batch) -> Int {
+  envelope.due + (if envelope.due < batch.express_from() { spring.up.ms } else { 3000 })
+}
+
 // An envelope waits only after its first spring, and then until its first fair moment.
 spec fn wait_due(envelope: Envelope, envelopes: [Envelope], batch: Batch) -> Wait {
   require envelope.is_in(batch.tangle) and are_in(envelopes, batch)
 
   if batch.tangle.stops[envelope.chute.to] is :spring(spring) and envelope.turn is none {
-    return first_fair_wait(0, envelope.invitation, envelope.due + spring.up.ms, envelopes, batch)
+    soonest = soonest_back(envelope, spring, batch)
+    return first_fair_wait(0, envelope.invitation, soonest, envelopes, batch)
   }
 
   0
@@ -46,12 +53,13 @@ fn wait_at_stop(envelope: Envelope, envelopes: [Envelope], batch: Batch) -> Wait
   proved require envelope.is_in(batch.tangle) and are_in(envelopes, batch)
   claim result == wait_due(envelope, envelopes, batch)
   claim if batch.tangle.stops[envelope.chute.to] is :spring(spring) and envelope.turn is none {
-    is_fair(envelope.due + spring.up.ms + result, envelope.invitation, envelopes, batch)
+    is_fair(soonest_back(envelope, spring, batch) + result, envelope.invitation, envelopes, batch)
   }
 
   :spring(spring) = batch.tangle.stops[envelope.chute.to] else return 0
   if envelope.has_looped() { return 0 }
-  wait_for_turn(envelope.invitation, envelope.due + spring.up.ms, envelopes, batch)
+  way_up = envelope.way_up(spring, batch.express_from())
+  wait_for_turn(envelope.invitation, envelope.due + way_up.ms, envelopes, batch)
 }
 
 spec fn stops_left(envelopes: [Envelope], batch: Batch) -> Int {
@@ -68,7 +76,7 @@ spec fn after_stop(index: Int, envelopes: [Envelope], batch: Batch, is_held: Boo
 
   wait = wait_due(envelopes[index], envelopes, batch)
   envelopes[..index]
-    + [envelopes[index].past_stop(batch.tangle, is_held, wait: wait)]
+    + [envelopes[index].past_stop(batch.tangle, is_held, wait: wait, express_from: batch.express_from())]
     + envelopes[index + 1..]
 }
 
@@ -85,7 +93,7 @@ pub spec fn after_running(
   // The others affect an envelope only by way of its wait.
   claim every index in 0..envelopes.size {
     result[index]
-      == after_falling(envelopes[index], batch.tangle, is_held, result[index].wait(), until)
+      == after_falling(envelopes[index], batch.tangle, is_held, result[index].wait(), batch.express_from(), until)
   }
 
   decreases stops_left(envelopes, batch)
@@ -115,7 +123,7 @@ pub fn run(start: [Envelope], batch: Batch, is_held: Bool, until: Int) -> List<E
 
     spec before = envelopes
     wait = wait_at_stop(envelopes[index], envelopes, batch)
-    envelopes[index] = envelopes[index].past_stop(batch.tangle, is_held, wait: wait)
+    envelopes[index] = envelopes[index].past_stop(batch.tangle, is_held, wait: wait, express_from: batch.express_from())
     prove envelopes == after_stop(index, before, batch, is_held)
     proof plan_grows_fairly(before, envelopes, index, batch)
   }
@@ -162,7 +170,7 @@ pub proof fn all_stay_on_course(
   claim every index, was in envelopes {
     if is_on_course(was, batch.tangle, cues) { is_on_course(after[index], batch.tangle, more_cues) }
   } by {
-    stays_on_course(was, batch.tangle, cues, is_held, after[index].wait(), from, until)
+    stays_on_course(was, batch.tangle, cues, is_held, after[index].wait(), batch.express_from(), from, until)
     goes_the_same_way(after[index], after[index], 0, batch.tangle, cues, more_cues)
   }
 }

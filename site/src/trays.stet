@@ -27,6 +27,6 @@ pub fn is_waiting(envelope: Envelope, now: Int) -> Bool {
 // The envelopes in this loop's tray, with the next to leave first.
 pub fn waiting_in(round: Round, chute: Chute) -> List<Envelope> {
   round.envelopes
-    .filter(envelope => envelope.chute == chute and is_waiting(envelope, round.now))
+    .filter(envelope => envelope.chute.id == chute.id and is_waiting(envelope, round.now))
     .sorted_by(envelope => envelope.due)
 }

@@ -1,13 +1,15 @@
 import ./guests { Household }
 import ./scheduler { schedule }
+import ./tangle { express_ms }
 import ./weddings { Wedding }
 
 fn households_in(round: Round, tray: Int) -> List<Household> {
   waiting_in(round, round.batch.tangle.loops()[tray]).map(envelope => envelope.invitation.household)
 }
 
-test "every tray is at least a second's travel before the first gate" {
-  chute = each(Wedding.all).layout().tangle.loops()[each(0, 1)]
+test "every tray is at least a second's travel before the first gate, even by express" {
+  ordinary = each(Wedding.all).layout().tangle.loops()[each(0, 1)]
+  chute = each(ordinary, Chute { ..ordinary, ms: express_ms })
   expect chute.ms - ms_before_tray(chute) >= 1000
 }
 

@@ -70,12 +70,14 @@ test "with the lever left alone, each gets one turn, however the clock is moved 
     (:endo, 34_655),
     (:kim, 37_946),
     (:gupta, 38_746),
+    (:haas, 39_546),
+    (:bloom, 40_657),
     (:lopez, 43_148),
-    (:haas, 43_948),
-    (:bloom, 45_859),
-    (:finch, 48_350),
+    (:finch, 43_948),
   ]
-  expect round.post_in(:goose).size == 12 and last_landing(round) == 54_173
+  expect round.post_in(:goose).size == 12 and last_landing(round) == 49_771
+  expect round.envelopes.map(one => (one.turn?.at, one.landed_in, one.due))
+    == played_by_hand(round.batch, [])
 }
 
 test "a perfect run gives no turns, and ends when it always did" {
@@ -125,12 +127,80 @@ test "of two that reach springs in the same millisecond, the one posted first ha
   expect turns_given(round) == [(:abara, 6000), (:bloom, 6500)]
 }
 
+fn landing(round: Round, household: Household) -> (Mailbox?, Int) {
+  envelope = envelope_for(round, household)
+  (envelope.landed_in, envelope.due)
+}
+
+test "a late stray is back 3000 ms after its spring, and goes on at the ordinary speed" {
+  round = played(schedule(:elopement, 0), [36_346])
+  expect round.batch.express_from() == 33_855 and turns_given(round) == [(:finch, 41_445)]
+  expect landing(round, :finch) == (:sun, 47_701) and round.delivered_count() == 12
+}
+
+test "an express isn't thrown up a second time" {
+  round = played(schedule(:elopement, 0), [36_346, 43_936])
+  expect turns_given(round) == [(:finch, 41_445)]
+  expect landing(round, :finch) == (:goat, 47_268) and round.delivered_count() == 11
+}
+
+test "an express takes the same time in either loop" {
+  round = played(schedule(:elopement, 0), [34_146, 36_346])
+  expect turns_given(round) == [(:bloom, 39_245), (:finch, 41_445)]
+  expect landing(round, :bloom) == (:heart, 44_780) and landing(round, :finch) == (:sun, 47_701)
+  expect round.delivered_count() == 12
+}
+
+test "an express overtakes an envelope that was thrown up earlier, which keeps its turn" {
+  round = played(schedule(:elopement, 0), [30_131, 31_655])
+  expect turns_given(round) == [(:bloom, 39_245), (:lopez, 40_277)]
+  expect landing(round, :bloom) == (:heart, 44_780) and landing(round, :lopez) == (:leaf, 46_544)
+}
+
+test "a stray that reaches its spring 7 ms before the service opens goes the slow way" {
+  round = played(schedule(:royal, 24), [44_233])
+  rossi = envelope_for(round, :rossi)
+  expect round.batch.express_from() == 46_095 and turns_given(round) == [(:rossi, 51_620)]
+  expect rossi.is_delivered() and rossi.due == 57_321
+}
+
+test "a stray that slips before the service opens goes by express if it reaches its spring after" {
+  round = played(schedule(:village, 8), [40_277])
+  expect round.batch.express_from() == 42_341 and turns_given(round) == [(:endo, 45_355)]
+  expect landing(round, :endo) == (:sun, 51_084)
+}
+
+// Abara's misses the only gate, and reaches the spring at 4000.
+test "the service is open in the very millisecond that the last invitation reaches the first gate" {
+  (last_arrives, turn) = each((4000, 7000), (4001, 12_000))
+  tangle = Tangle.checked(chute(0, ms: 5000), [
+    :gate(Gate { left: chute(1), right: chute(2, ms: 3000), is_reversed: false }),
+    :mailbox(:heart),
+    :spring(Spring { up: chute(0, ms: 8000), down: chute(3) }),
+    :mailbox(:goose),
+  ]) else panic("not a tangle")
+  arrivals = [(Household.abara, 1000), (:bloom, 2500), (Household.costa, last_arrives)]
+  post = arrivals.map(((household, at)) => Invitation { household, posted_at: i32(at - 5000) })
+  cues = arrivals.map(((_, at)) => Cue { at, is_held: false })
+  round = played(Batch.checked(tangle, post, cues, 500) else panic("unfair"), [1000])
+  expect turns_given(round) == [(:abara, turn)]
+}
+
+// Haas's reaches the spring at 33905. At 36905 it would need the lever held, only 559 ms after
+// Finch's needs it let go.
+test "an express that would leave too little time for a flip waits for its first fair moment" {
+  round = played(schedule(:elopement, 0), [31_806])
+  expect turns_given(round) == [(:haas, 36_346 + 800)] and envelope_for(round, :haas).wait() == 241
+  expect round.delivered_count() == 12
+}
+
 // The rule again, straight from its words: it tries a millisecond at a time, and finds each way
 // home from the tangle. It returns each envelope's turn, its mailbox and when it landed.
 fn played_by_hand(batch: Batch, flips: [Int]) -> List<(Int?, Mailbox?, Int)> {
   (tangle, count) = (batch.tangle, batch.invitations.size)
   var stops = List.filled(count, tangle.feed.to)
-  var dues = batch.invitations.map(one => one.posted_at + tangle.feed.ms)
+  first_arrivals = batch.invitations.map(one => one.posted_at + tangle.feed.ms)
+  var dues = copy first_arrivals
   var turns = List<Int?>.filled(count, none), landings = List<Mailbox?>.filled(count, none)
   var arrivals = copy dues, cues = copy batch.cues, now = 0
   while landings.has(none) {
@@ -149,6 +219,7 @@ fn played_by_hand(batch: Batch, flips: [Int]) -> List<(Int?, Mailbox?, Int)> {
 
       (stops[index], dues[index]) = (next.to, now + next.ms)
       if next.to != tangle.feed.to { continue }
+      if first_arrivals.all(arrival => arrival <= now) { dues[index] = now + 3000 }
       at_gate = Envelope(Invitation { ..invitation, posted_at: i32(-tangle.feed.ms) }, tangle)
       way = arrivals_ahead(at_gate, tangle).map(arrival => arrival.cue)
       while not is_fair_by_hand(dues[index], way, arrivals, cues, batch.flip_ms) {
