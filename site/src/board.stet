@@ -9,7 +9,7 @@ import ./post { Post }
 pub view Board(plan: Layout) {
   <svg class="board" viewBox="0 0 {width} {height}" role="img" aria-label="The mail chutes">
     <Room/>
-    <Chutes plan={plan} is_held={game.is_held}/>
+    <Chutes plan={plan} is_held={game.is_held} is_express_open={game.is_express_open}/>
     <Junctions plan={plan} is_held={game.is_held}/>
     <Post plan={plan}/>
     <Hints plan={plan}/>

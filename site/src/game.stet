@@ -37,6 +37,7 @@ tested claim if @phase == :ready { @current.now == 0 }
 tested claim if @phase == :finished { @current.is_over() }
 
 pub live is_held = @current.is_held
+pub live is_express_open = @current.is_express_open()
 pub live is_running = @phase is :sorting | :resuming
 
 // Throwing away the player's batch takes a pause first, so that a stray tap can't do it.

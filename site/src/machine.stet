@@ -5,11 +5,11 @@ import ./layout { Layout }
 import ./routes
 import ./tangle { Chute, Gate }
 
-pub view Chutes(plan: Layout, is_held: Bool) {
+pub view Chutes(plan: Layout, is_held: Bool, is_express_open: Bool) {
   for index, stop in plan.tangle.stops key index {
     if stop is :spring(spring) {
       <Pipe plan={plan} chute={spring.down}/>
-      <Loop plan={plan} chute={spring.up}/>
+      <Loop plan={plan} chute={spring.up} is_express={is_express_open}/>
     }
   }
   <Pipe plan={plan} chute={plan.tangle.feed}/>
@@ -38,7 +38,7 @@ view Pipe(plan: Layout, chute: Chute, is_open: Bool = true) {
   </g>
 }
 
-view Loop(plan: Layout, chute: Chute) {
+view Loop(plan: Layout, chute: Chute, is_express: Bool) {
   live path = plan.curves[chute.id].svg_path()
 
   <g class="pipe loop">
@@ -48,7 +48,7 @@ view Loop(plan: Layout, chute: Chute) {
     <path class="dots" d={@path}/>
     <g class="plate" transform="translate({plan.curves[chute.id].at(0.72).svg()})">
       <rect x="-66" y="-10" width="132" height="20" rx="10"/>
-      <text y="4">"SECOND CHANCE"</text>
+      <text y="4">{if is_express { "EXPRESS" } else { "SECOND CHANCE" }}</text>
     </g>
   </g>
 }

@@ -130,6 +130,8 @@ fn Round.next_cue(self) -> Cue? {
   @batch.cues.filter(cue => cue.at > @now).min_by(cue => cue.at)
 }
 
+pub fn Round.is_express_open(self) -> Bool { @now >= @batch.express_from() }
+
 pub fn Round.is_over(self) -> Bool {
   claim result == not (any envelope in @envelopes { envelope.landed_in is none })
 
