@@ -112,3 +112,7 @@ test "an express that has to wait for a fair moment is on show in its tray" {
   follow_hints(tab, until: () => tally(tab)[2] == "0")
   expect tally(tab) == ["12", "0", "0"]
 }
+
+test "the help tells of the express" {
+  expect open_game().has_text(css(".help"), "strays loop by express")
+}

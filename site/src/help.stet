@@ -27,6 +27,10 @@ pub view Help() {
         <Icon name={icons.inbox}/>
         <span>"In a loop, a stray waits in the tray until you have time to steer it home."</span>
       </li>
+      <li>
+        <Icon name={icons.zap}/>
+        <span>"Once the incoming post runs out, strays loop by express."</span>
+      </li>
     </ul>
     // A click doesn't take the focus, so that Enter goes on pressing the main button.
     <div class="settings" on.mousedown={event.prevent_default()}>
