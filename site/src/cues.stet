@@ -1,5 +1,5 @@
 // A cue says where the lever has to be at one instant. A batch's cues make up its perfect run.
-import ./envelope { Envelope, Wait, after_falling }
+import ./envelope { Envelope, Opening, Wait, after_falling }
 import ./tangle { Tangle }
 
 pub data Cue { at: Int, is_held: Bool }
@@ -144,14 +144,18 @@ pub proof fn stays_on_course(
   cues: [Cue],
   is_held: Bool,
   wait: Wait,
-  express_from: Int,
+  express_from: Opening,
   from: Int,
   until: Int,
 ) {
   require envelope.is_in(tangle) and is_on_course(envelope, tangle, cues)
   require envelope.landed_in is not none or envelope.due > from
   require meets_cues(cues, is_held, from, until)
-  claim is_on_course(after_falling(envelope, tangle, is_held, wait, express_from, until), tangle, cues)
+  claim is_on_course(
+    after_falling(envelope, tangle, is_held, wait, express_from, until),
+    tangle,
+    cues,
+  )
   decreases envelope.stops_left(tangle)
 
   if envelope.landed_in is none and envelope.due <= until {

@@ -7,6 +7,9 @@ pub data Invitation { household: Household, posted_at: i32 }
 // The time that an envelope spends in a tray. The type only keeps sums of times from overflowing.
 pub type Wait = u32
 
+// When the express service opens. This type, too, only keeps times within bounds.
+pub type Opening = u32
+
 // A looped envelope is back at the first gate at this time, having waited this long on the way.
 pub data Turn { at: Int, wait: Wait }
 
@@ -77,7 +80,13 @@ pub spec fn Envelope.stops_left(self, tangle: Tangle) -> Int {
 
 // The loop as the envelope would take it, if this spring threw it up. An express follows the same
 // line in less time.
-pub fn Envelope.way_up(self, spring: Spring, express_from: Int?) -> Chute {
+pub fn Envelope.way_up(self, spring: Spring, express_from: Opening?) -> Chute {
+  claim if express_from is some(opens) and opens <= @due {
+    result.ms == 3000 and result.id == spring.up.id and result.to == spring.up.to
+  } else {
+    result == spring.up
+  }
+
   is_express = express_from is some(opens) and @due >= opens
   if is_express { Chute { ..spring.up, ms: express_ms } } else { spring.up }
 }
@@ -89,7 +98,7 @@ pub fn Envelope.past_stop(
   tangle: Tangle,
   is_held: Bool,
   wait: Wait = 0,
-  express_from: Int? = none,
+  express_from: Opening? = none,
 ) -> Envelope {
   proved require @is_in(tangle) and @landed_in is none
   claim result.is_in(tangle) and result.invitation == @invitation
@@ -134,7 +143,7 @@ pub spec fn after_falling(
   tangle: Tangle,
   is_held: Bool,
   wait: Wait,
-  express_from: Int,
+  express_from: Opening,
   until: Int,
 ) -> Envelope {
   require envelope.is_in(tangle)
@@ -159,7 +168,7 @@ pub proof fn only_the_instant_of_arrival_counts(
   held_on_arrival: Bool,
   held_after: Bool,
   wait: Wait,
-  express_from: Int,
+  express_from: Opening,
   later: Int,
 ) {
   require envelope.is_in(tangle) and envelope.landed_in is none

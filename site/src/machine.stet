@@ -48,7 +48,9 @@ view Loop(plan: Layout, chute: Chute, is_express: Bool) {
     <path class="dots" d={@path}/>
     <g class="plate" transform="translate({plan.curves[chute.id].at(0.72).svg()})">
       <rect x="-66" y="-10" width="132" height="20" rx="10"/>
-      <text y="4">{if is_express { "EXPRESS" } else { "SECOND CHANCE" }}</text>
+      <text y="4">
+        {if is_express { "EXPRESS" } else { "SECOND CHANCE" }}
+      </text>
     </g>
   </g>
 }

@@ -34,7 +34,7 @@ pub fn Round.new(take batch: Batch) -> Round {
     envelope == Envelope(envelope.invitation, batch.tangle)
   }
 
-  claim result.is_perfect_so_far()
+  claim result.is_perfect_so_far() and not result.is_express_open()
 
   envelopes = batch.invitations.map(invitation => Envelope(invitation, batch.tangle))
   Round { batch, envelopes }
@@ -130,7 +130,13 @@ fn Round.next_cue(self) -> Cue? {
   @batch.cues.filter(cue => cue.at > @now).min_by(cue => cue.at)
 }
 
-pub fn Round.is_express_open(self) -> Bool { @now >= @batch.express_from() }
+pub fn Round.is_express_open(self) -> Bool {
+  claim result == every invitation in @batch.invitations {
+    invitation.posted_at + @batch.tangle.feed.ms <= @now
+  }
+
+  @now >= @batch.express_from()
+}
 
 pub fn Round.is_over(self) -> Bool {
   claim result == not (any envelope in @envelopes { envelope.landed_in is none })

@@ -74,9 +74,26 @@ spec fn after_stop(index: Int, envelopes: [Envelope], batch: Batch, is_held: Boo
   claim result.size == envelopes.size and are_in(result, batch)
   claim 0 <= stops_left(result, batch) < stops_left(envelopes, batch)
 
+  // A turn comes when the loop ends, by express or not, unless that moment is unfair.
+  spec was = envelopes[index]
+  claim if batch.tangle.stops[was.chute.to] is :spring(spring) and was.turn is none {
+    result[index].turn is some(turn)
+      and turn.at >= soonest_back(was, spring, batch)
+      and every time in soonest_back(was, spring, batch)..turn.at {
+        not is_fair(time, was.invitation, envelopes, batch)
+      }
+  }
+
   wait = wait_due(envelopes[index], envelopes, batch)
   envelopes[..index]
-    + [envelopes[index].past_stop(batch.tangle, is_held, wait: wait, express_from: batch.express_from())]
+    + [
+      envelopes[index].past_stop(
+        batch.tangle,
+        is_held,
+        wait: wait,
+        express_from: batch.express_from(),
+      ),
+    ]
     + envelopes[index + 1..]
 }
 
@@ -92,8 +109,14 @@ pub spec fn after_running(
 
   // The others affect an envelope only by way of its wait.
   claim every index in 0..envelopes.size {
-    result[index]
-      == after_falling(envelopes[index], batch.tangle, is_held, result[index].wait(), batch.express_from(), until)
+    result[index] == after_falling(
+      envelopes[index],
+      batch.tangle,
+      is_held,
+      result[index].wait(),
+      batch.express_from(),
+      until,
+    )
   }
 
   decreases stops_left(envelopes, batch)
@@ -123,7 +146,12 @@ pub fn run(start: [Envelope], batch: Batch, is_held: Bool, until: Int) -> List<E
 
     spec before = envelopes
     wait = wait_at_stop(envelopes[index], envelopes, batch)
-    envelopes[index] = envelopes[index].past_stop(batch.tangle, is_held, wait: wait, express_from: batch.express_from())
+    envelopes[index] = envelopes[index].past_stop(
+      batch.tangle,
+      is_held,
+      wait: wait,
+      express_from: batch.express_from(),
+    )
     prove envelopes == after_stop(index, before, batch, is_held)
     proof plan_grows_fairly(before, envelopes, index, batch)
   }
@@ -170,7 +198,16 @@ pub proof fn all_stay_on_course(
   claim every index, was in envelopes {
     if is_on_course(was, batch.tangle, cues) { is_on_course(after[index], batch.tangle, more_cues) }
   } by {
-    stays_on_course(was, batch.tangle, cues, is_held, after[index].wait(), batch.express_from(), from, until)
+    stays_on_course(
+      was,
+      batch.tangle,
+      cues,
+      is_held,
+      after[index].wait(),
+      batch.express_from(),
+      from,
+      until,
+    )
     goes_the_same_way(after[index], after[index], 0, batch.tangle, cues, more_cues)
   }
 }
