@@ -88,6 +88,10 @@ gate. From then on both loops' signs read EXPRESS, in a watched perfect run too,
 - How time is cut into frames makes no difference to any turn or landing.
 - A turn is the first millisecond that meets the two conditions above, and ties go to the one posted
   first. It never changes, and no envelope waits twice.
+- The express service is shut at the start, and open exactly when every invitation has reached the
+  first gate. A loop takes 3000 ms for an envelope that's thrown up from then on, and its usual time
+  for any other. An express's turn is later than that only if every moment in between is unfair.
+  All that's said here of turns, cues and landings goes for an express too.
 - Once a spring has thrown an envelope up, the cues of its turn lead it home. A player who meets the
   cues of the perfect run and of every turn loses no envelope that's on course, and any two of those
   cues that need a flip between them are the wedding's flip time apart, however many are waiting.
@@ -148,6 +152,8 @@ wedding's batch is for that wedding's tangle.
   minute. The proofs only say that a wait ends, and the page would stop at one of over 49 days.
 - That an envelope keeps its speed round a loop, and lies still in the tray for just its wait, at
   least a second before the first gate. That a tray shows the next three in order, and counts the rest.
+- That an express is drawn going round at an even speed, and in its tray if it has to wait. That the
+  signs change in the millisecond that the service opens, and change back for a new batch.
 - That the trays cover no gate, hint or incoming post at 375 by 553: empty at every wedding, and with
   11 waiting at the Castle.
 - That a flip, a delivery and a stray each start their own sound, unless Sound is off.
