@@ -78,42 +78,61 @@ gate. From then on both loops' signs read EXPRESS, in a watched perfect run too,
 
 ## The rules
 
+A **cue** is an instant at which an envelope reaches a gate on its way straight home, and so needs the
+lever held or let go. The perfect run has cues, and each turn adds more. An envelope is **on course**
+if the cues still lead it home. The **flip time** is the least time that a wedding allows between two
+cues that need opposite things.
+
 ### Proved, whatever the player does
 
+Gates and chutes:
+
 - The lever throws every gate, and a reversed gate goes the other way.
-- An envelope spends exactly each chute's time in it, and none at a stop, apart from one wait in its
-  loop.
-- It takes the side that its gate is on at the millisecond that it arrives. An earlier or a later
-  flip doesn't turn it.
-- How time is cut into frames makes no difference to any turn or landing.
-- A turn is the first millisecond that meets the two conditions above, and ties go to the one posted
-  first. It never changes, and no envelope waits twice.
-- The express service is shut at the start, and open exactly when every invitation has reached the
-  first gate. A loop takes 3000 ms for an envelope that's thrown up from then on, and its usual time
-  for any other. An express's turn is later than that only if every moment in between is unfair.
-  All that's said here of turns, cues and landings goes for an express too.
-- Once a spring has thrown an envelope up, the cues of its turn lead it home. A player who meets the
-  cues of the perfect run and of every turn loses no envelope that's on course, and any two of those
-  cues that need a flip between them are the wedding's flip time apart, however many are waiting.
+- An envelope takes the side that its gate is on at the millisecond that it arrives. An earlier or a
+  later flip doesn't turn it.
+- An envelope spends exactly each chute's time in it, and never stops, except once in a tray.
 - Every envelope lands in exactly one mailbox, after one loop at most. None is lost, copied, or left
   circling or waiting for ever.
-- At least three envelopes are in flight, from the start until the last is posted.
-- A player who has the lever right at each of the batch's cues delivers everything, whatever they do
-  in between. A cue is an instant at which an envelope on the perfect run reaches a gate.
-- Each invited household has exactly one place in the seating plan, at its own house's table, and
+- At least three envelopes are in flight, counting those in the incoming chute, from the start until
+  the last is posted.
+- A player who has the lever right at each cue of the perfect run delivers everything, whatever they
+  do in between.
+
+Second chances, by express or not:
+
+- A turn is the first millisecond that meets the two conditions under Second chances, and it never
+  changes. If two envelopes reach springs together, the one posted first gets its turn first.
+- Once a spring has thrown an envelope up, the cues of its turn lead it home.
+- A player who meets every cue loses no envelope that's on course, and has the flip time for each
+  flip, however many are waiting. Steering a stray to a spring isn't covered: the hints for that can
+  ask for a quicker flip.
+- The express service is open exactly when every invitation has reached the first gate, and never at
+  the start. An envelope that's thrown up from then on goes round in 3000 ms, and any other in the
+  usual time. Either may also have to wait in the tray for its turn.
+
+The result:
+
+- Each invited household has exactly one place in the seating picture, at its own house's table, and
   no other household has any. It sits there exactly when its invitation landed at its own house.
   Otherwise whoever got the invitation does.
-- The delivered and astray counts, and the picture's headline, go by where the envelopes landed.
+- The Delivered and Astray counts, and the picture's headline, go by where the envelopes landed.
 - A place is marked as by second post exactly when its invitation looped and then got home. The
   picture's note counts those, and there's no note if there are none.
-- While the player is sorting, a press or a release first moves the envelopes on to the time of its
-  own stamp, even between two frames. This proof relies on Stet's experimental model of a page.
-- The clock never goes back, and never gets over a tenth of a second past the last frame.
-- The next wedding is earned exactly when at least three quarters were delivered, unless it was the
-  last.
+- Delivering at least three quarters of a batch earns the offer of the next wedding, if there is one.
+  Delivering fewer doesn't.
 
-These proofs stop at the values that the views are given, and at the stamps that the handlers pass
-on. None says what's drawn, or that the clock keeps pace with real time.
+The game's clock:
+
+- The same flips at the same times on that clock give the same turns and landings, on a fast screen
+  or a slow one.
+- While the player is sorting, a press or a release brings the envelopes up to date before it moves
+  the lever, even between two frames. This proof relies on Stet's experimental model of a page.
+- The clock never goes back, and never gets over a tenth of a second past the last frame.
+
+**What these proofs leave out.** Every time above is a time on the game's clock. That this clock keeps
+pace with real time, and that a press moves the lever at the moment when it was really made, are only
+tested. So is all that the page shows, including the hints, the trays and which buttons are offered.
+REVIEWS.md has a known fault in the timing of keys, and another in the order of a tray.
 
 ### Checked on every batch
 
@@ -121,15 +140,15 @@ A search proposes each batch, and a check accepts or refuses it as the page runs
 any batch that it accepts:
 
 - The cues lead every envelope straight home, with no loop, so a perfect run exists.
-- Two cues that need a flip between them are at least 400 ms apart, and none comes in the first
-  second. Each earlier wedding allows longer, up to 800 ms.
+- No cue comes in the first second, and there's the flip time for every flip. That's 800 ms at the
+  first wedding, less at each later one, and never under 400.
 - Each envelope is for a different household.
-- The post quickens. Counting back from the end in groups of four gaps, each group's average gap is
-  shorter than that of the group before it, even the short group at the start. By how much is only
-  tested (below). Single gaps are uneven, to leave room for the flips.
+- The post quickens. Take the gaps between invitations in groups of four, counting back from the end,
+  so that the first group may have fewer. Each group's average is shorter than that of the group
+  before it. By how much is only tested (below). Single gaps are uneven, to leave room for the flips.
 
 It's also proved that the check refuses only a batch that breaks one of its rules, and that a
-wedding's batch is for that wedding's tangle.
+wedding's batch is made for that wedding's own chutes and flip time.
 
 ### Only tested
 
