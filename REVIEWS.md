@@ -61,3 +61,60 @@ batch's clock.
   README.md promises, 568 by 270 and 320 by 500.
 
 Touch and other browsers weren't tried.
+
+## 2027-01-09, at 5bccddf
+
+This looked where the review above didn't, and found two small bugs, both with touch. They were seen
+on the built page in Chromium, with touches sent by its DevTools protocol, and not on a real phone.
+The code hasn't changed, so the two bugs above still stand.
+
+### Bugs
+
+**1. Pause does nothing while another finger holds the lever.**
+
+- Input: on a touch screen, tap Start sorting, and hold the lever or the chutes with one finger. Tap
+  Pause with a second finger.
+- Right answer: the game pauses, as it does for a click on Pause while Space is held. The button is
+  enabled, a phone has no Escape, and the player has a finger down for much of every batch.
+- What it did: the batch went on running, 18 times out of 18, at 375 by 553, 390 by 664 and 667 by
+  375. It didn't pause when the first finger lifted either. So the player has to let go first, which
+  throws every gate with the envelopes still falling. Start sorting ignores a second finger too.
+
+**2. A finger on the top edge of the chutes presses a wedding, and can throw away a paused batch.**
+
+- Input: at 390 by 664, start the Elopement and pause it. Tap the chutes halfway across, 3 pixels
+  below their top edge, with a touch whose radius is 10 pixels. With a radius of 20, 8 below will do.
+- Right answer: the lever is held and let go, and the batch stays paused. The touch is on the chutes,
+  and README.md says that a press there holds the lever.
+- What it did: the batch was gone, and the Garden Party was ready to start. While a batch is running,
+  the same touch does nothing, so the flip is lost. That also happens at 375 by 553.
+- The strip is narrow. At 12 pixels below the edge, every touch held the lever.
+
+### For the owner to decide
+
+- **May a stray's hint flash up too late to follow?** This adds to the question on hints above, where
+  300 ms may look like the least that they allow. A stray's hint that has given way comes back as soon
+  as the other envelope has passed its gate. At the Garden Party's shuffle 0, follow the hints, but
+  slip Joyce at 48261. They say HOLD for Rossi until 50161, with no "then let go". Next they say LET GO
+  for Joyce, for just 69 ms, where the wedding allows 550. By a model of the rules, 830 of the 9600
+  runs with one slip at the first gate have such a hint for under 300 ms, and 372 for under 100. None
+  is at the Elopement.
+
+### Also tried, with nothing wrong
+
+- All 500 shuffles on the built page, with random slips and a driven clock, against a separate model
+  written from README.md. Many flips came 1 ms before an arrival, or in the very millisecond of the
+  one before. Every arrival, tally, sign and seat agreed, over 2247 loops, 297 of them by express.
+- `stet test --js`, which the gate doesn't run. The 65 tests that can run that way passed.
+- Touch: a long press, a slide off the lever or the chutes in play, two fingers, quick taps, and
+  waking suspended sound.
+- The mouse let go outside the window, a drag with all the text selected, and double clicks.
+- Saved data from before the Sound setting, cut short, or naming an unknown wedding. What can't be
+  read is set aside, and the game starts from its defaults.
+- Leaving the page with Space held and coming back, and pausing again during the countdown.
+- The Castle's shuffle 1, held throughout, with the processor slowed sixfold. Its 75.4 seconds took
+  75.5.
+- README.md's "may briefly cover another": at most 450 ms, in seven runs with the lever never moved.
+- Forced colors, and dark mode.
+
+A real phone, a screen reader and other browsers weren't tried.
