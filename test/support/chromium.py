@@ -82,10 +82,16 @@ class Tab:
     def send_mouse(self, kind, button):
         x, y = self.pointer
         buttons = sum(BUTTON_BITS[down] for down in self.buttons_down)
-        self.call(
+        self.send(
             "Input.dispatchMouseEvent",
             type=kind, x=x, y=y, button=button, buttons=buttons, clickCount=1,
         )
+
+    def move_key(self, key, is_down):
+        self.send("Input.dispatchKeyEvent", type="keyDown" if is_down else "keyUp", key=key)
+
+    def send(self, method, **params):
+        self.call(method, **params)
         self.let_it_draw()
 
 
@@ -106,7 +112,7 @@ def find_chromium():
 
 
 @contextmanager
-def open_game():
+def open_game(kind=Tab):
     command = [find_chromium(), "--headless", "--mute-audio", "--remote-debugging-pipe"]
     if os.environ.get("STET_NO_BROWSER_SANDBOX") == "1":
         command.append("--no-sandbox")
@@ -123,7 +129,7 @@ def open_game():
             with_pipes + command, stdin=subprocess.PIPE, stdout=subprocess.PIPE
         )
         try:
-            tab = Tab(browser)
+            tab = kind(browser)
             tab.call("Page.navigate", url=f"http://127.0.0.1:{server.server_port}/")
             tab.wait_until("document.querySelector('.lever')")
             yield tab
