@@ -19,7 +19,7 @@ class Tab:
 
     def __init__(self, browser):
         self.browser, self.last_id, self.unread, self.session = browser, 0, b"", {}
-        self.pointer, self.buttons_down = (0, 0), set()
+        self.pointer, self.buttons_down, self.fingers = (0, 0), set(), {}
         target = self.call("Target.createTarget", url="about:blank")["targetId"]
         self.session = self.call("Target.attachToTarget", targetId=target, flatten=True)
         self.call(
@@ -64,9 +64,15 @@ class Tab:
     def is_held(self):
         return self.run("document.querySelector('.lever').ariaPressed") == "true"
 
+    def box(self, selector):
+        return self.run(f"document.querySelector({selector!r}).getBoundingClientRect().toJSON()")
+
+    def middle(self, selector):
+        box = self.box(selector)
+        return (box["x"] + box["width"] / 2, box["y"] + box["height"] / 2)
+
     def hover(self, selector):
-        box = self.run(f"document.querySelector({selector!r}).getBoundingClientRect().toJSON()")
-        self.pointer = (box["x"] + box["width"] / 2, box["y"] + box["height"] / 2)
+        self.pointer = self.middle(selector)
         self.send_mouse("mouseMoved", min(self.buttons_down, default="none"))
 
     def click(self, selector):
@@ -86,6 +92,14 @@ class Tab:
             "Input.dispatchMouseEvent",
             type=kind, x=x, y=y, button=button, buttons=buttons, clickCount=1,
         )
+
+    def finger_down(self, point, finger=1, radius=1):
+        x, y = point
+        self.fingers[finger] = {"id": finger, "x": x, "y": y, "radiusX": radius, "radiusY": radius}
+        self.send("Input.dispatchTouchEvent", type="touchStart", touchPoints=[*self.fingers.values()])
+
+    def finger_up(self, finger=1):
+        self.send("Input.dispatchTouchEvent", type="touchEnd", touchPoints=[self.fingers.pop(finger)])
 
     def move_key(self, key, is_down):
         self.send("Input.dispatchKeyEvent", type="keyDown" if is_down else "keyUp", key=key)
