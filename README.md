@@ -132,7 +132,7 @@ The game's clock:
 **What these proofs leave out.** Every time above is a time on the game's clock. That this clock keeps
 pace with real time, and that a press moves the lever at the moment when it was really made, are only
 tested. So is all that the page shows, including the hints, the trays and which buttons are offered.
-REVIEWS.md has a known fault in the timing of keys, and another in the order of a tray.
+REVIEWS.md has a known fault in the order of a tray.
 
 ### Checked on every batch
 
@@ -158,6 +158,7 @@ wedding's batch is made for that wedding's own chutes and flip time.
   average at most nine tenths of what the first three average. A test measures all 500.
 - That keys, the mouse and a finger reach the rules with the right time, to the millisecond. The test
   browser draws a frame at each step, so these tests skip frames by way of the Frames port.
+- That each press and release counts at its own time on a busy page, whatever was clicked before.
 - That the clock keeps time, and that pausing, starting over and Enter work.
 - That no single press, by mouse, finger or keyboard, throws away your batch while it's running.
 - That each kind of hold lasts through every phase of the game, and that the mouse's main button holds

@@ -79,7 +79,7 @@ with open_game(BusyTab) as tab:
         hold_and_let_go = [(1000, space, True), (1475, space, False)]
         assert not joyce_goes_right(tab, clicked, hold_and_let_go), clicked
 
-    # No place that can be clicked makes a key late. Some take the focus, and some leave it nowhere.
+    # No place that can be clicked makes a key late.
     for clicked, is_held in product(
         [".tally", ".help li", ".lever", ".settings button", ".picker button", ".buttons :disabled"],
         [True, False],
@@ -94,3 +94,8 @@ with open_game(BusyTab) as tab:
             release = [(1465, hand, True), (last, hand, False)]
             assert joyce_goes_right(tab, None, press) == is_in_time, (name, "pressed at", last)
             assert joyce_goes_right(tab, None, release) != is_in_time, (name, "let go at", last)
+
+    # Nor does a click in a margin, however wide the window is.
+    tab.resize(2400, 800)
+    for corner in [(1, 1), (2380, 798)]:
+        assert joyce_goes_right(tab, corner, [(1475, space, True)]), corner

@@ -12,6 +12,7 @@ main {
   gap: 1rem 1.25rem;
   min-height: 100dvh;
   padding: 1rem;
+  outline: none;
   background: none;
   color: var(--paper);
 }

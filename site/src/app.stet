@@ -28,7 +28,9 @@ claim never uses Round.set_lever except [
 with Frames = EveryFrame {}, Shuffles = AnyShuffle {}
 
 view Page() {
-  <main class="dark" on.keydown={press_key(event)} on.keyup={release_key(event)}>
+  // A click that misses the controls leaves the focus here. If nothing had it, these handlers would
+  // get copies of the keys' events, which are stamped with the time that they were copied.
+  <main class="dark" tabindex="-1" on.keydown={press_key(event)} on.keyup={release_key(event)}>
     <header>
       <h1>"One Lever, " <em>"Every Chute"</em></h1>
     </header>

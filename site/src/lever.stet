@@ -4,42 +4,32 @@ import ./game { Surface }
 
 const main_button = 0
 
-fn is_main_button_down(event: PointerEvent) -> Bool {
-  mouse =
-    browser.event_of(event.handle)?.as<MouseEvent>() else panic("a pointer event is a mouse event")
-  mouse.buttons & 1 == 1
-}
-
 // Pressing anywhere in this holds the lever.
 pub view Holdable(surface: Surface, children: view(), ...div) {
-  // The pointers that went down here, which the element keeps even if they slide off it.
-  var kept = Set<Int>()
+  fn hold(id: Int, stamp: F64) { game.take_hold(:pointer(surface, id), stamp) }
+  fn release(id: Int, stamp: F64) { game.let_go(:pointer(surface, id), stamp) }
 
-  fn hold(event: PointerEvent) {
-    game.take_hold(:pointer(surface, event.id), event.time_stamp)
-  }
+  // An `on.pointermove` would have Stet do this. But it follows a press on a button by way of
+  // copies of the events, which are stamped with the time that they were copied.
+  fn follow_pointers(element: HTMLElement) {
+    // The element keeps a pointer even if it slides off. It can't keep one that has already gone.
+    element.on_pointerdown(event => element.set_pointer_capture(event.pointer_id) catch _ {})
 
-  fn release(event: PointerEvent) { game.let_go(:pointer(surface, event.id), event.time_stamp) }
-
-  fn lose(event: PointerEvent) {
-    @kept.swap_remove(event.id)
-    release(event)
+    // While another of a mouse's buttons is down, a press or a release of the main one is a move.
+    element.on_pointermove(event => {
+      if event.button != main_button { return }
+      (id, stamp) = (event.pointer_id, event.time_stamp)
+      if event.buttons & 1 == 1 { hold(id, stamp) } else { release(id, stamp) }
+    })
   }
 
   <div
     ...
-    on.pointerdown={
-      @kept.add(event.id)
-      if event.button == main_button { hold(event) }
-    }
-    // While another of a mouse's buttons is down, a press or a release of the main one is a move.
-    on.pointermove={
-      if event.button != main_button { return }
-      if is_main_button_down(event) { hold(event) } else { release(event) }
-    }
-    on.pointerleave={if not @kept.has(event.id) { release(event) }}
-    on.pointerup={lose(event)}
-    on.pointercancel={lose(event)}
+    on.mount={follow_pointers(element)}
+    on.pointerdown={if event.button == main_button { hold(event.id, event.time_stamp) }}
+    on.pointerup={release(event.id, event.time_stamp)}
+    on.pointercancel={release(event.id, event.time_stamp)}
+    on.pointerleave={release(event.id, event.time_stamp)}
     on.contextmenu={event.prevent_default()}
   >
     children()
@@ -47,13 +37,12 @@ pub view Holdable(surface: Surface, children: view(), ...div) {
 }
 
 pub view Lever() {
-  <Holdable surface={:lever} class="lever-mount">
+  // A click doesn't take the focus, so that Enter goes on pressing the main button.
+  <Holdable surface={:lever} class="lever-mount" on.mousedown={event.prevent_default()}>
     <button
       class="plain lever"
       aria-label="Lever"
       aria-pressed={game.is_held}
-      // A click doesn't take the focus, so that Enter goes on pressing the main button.
-      on.mousedown={event.prevent_default()}
       on.keydown.enter={game.take_hold(:key(event.key), event.time_stamp)}
     >
       <svg viewBox="-100 -118 200 132" aria-hidden="true">

@@ -22,9 +22,12 @@ class Tab:
         self.pointer, self.buttons_down, self.fingers = (0, 0), set(), {}
         target = self.call("Target.createTarget", url="about:blank")["targetId"]
         self.session = self.call("Target.attachToTarget", targetId=target, flatten=True)
+        self.resize(1280, 800)
+
+    def resize(self, width, height):
         self.call(
             "Emulation.setDeviceMetricsOverride",
-            width=1280, height=800, deviceScaleFactor=1, mobile=False,
+            width=width, height=height, deviceScaleFactor=1, mobile=False,
         )
 
     def call(self, method, **params):
@@ -71,12 +74,13 @@ class Tab:
         box = self.box(selector)
         return (box["x"] + box["width"] / 2, box["y"] + box["height"] / 2)
 
-    def hover(self, selector):
-        self.pointer = self.middle(selector)
+    def hover(self, target):
+        """The target is a selector, or a point in the window."""
+        self.pointer = self.middle(target) if isinstance(target, str) else target
         self.send_mouse("mouseMoved", min(self.buttons_down, default="none"))
 
-    def click(self, selector):
-        self.hover(selector)
+    def click(self, target):
+        self.hover(target)
         self.toggle("left")
         self.toggle("left")
 
