@@ -85,6 +85,61 @@ test "an express is hinted from gate to gate, like any other envelope that has a
     == [(41_445, true), (43_936, false), (45_847, true)]
 }
 
+// Plays a millisecond at a time by the first hint, and returns all that's hinted for the household.
+fn hinted_until(edit round: Round, until: Int, household: Household) -> List<(Int, Bool)> {
+  var hinted = List<Cue>()
+  while round.now < until {
+    hinted.append(cues_for(round, household).filter(cue => not hinted.has(cue)))
+    follow_hint(edit round, ms: 1)
+  }
+
+  hinted.map(cue => (cue.at, cue.is_held))
+}
+
+test "a stray gets no hint just ahead of a gate where an envelope on course needs the opposite" {
+  var round = slipped(schedule(:village, 0), 30_256)
+  expect hinted_until(edit round, 32_320, :novak) == []
+  expect cues_for(round, :bloom) == [Cue { at: 32_628, is_held: false }]
+  while not round.is_over() { follow_hint(edit round) }
+
+  expect round.delivered_count() == 15
+}
+
+test "a rescue that isn't hinted can still be made" {
+  var round = slipped(schedule(:village, 0), 30_256)
+  _ = hinted_until(edit round, 32_319, :novak)
+  round.set_lever(true)
+  round.advance(32_627)
+  round.set_lever(false)
+  while not round.is_over() { follow_hint(edit round) }
+
+  [novak] = round.envelopes.filter(one => one.invitation.household == :novak) else panic("no Novak")
+  expect (novak.turn?.at, novak.due, novak.landed_in) == (some(42_606), 48_111, some(:anchor))
+  expect round.astray_count() == 0
+}
+
+test "a stray's hint doesn't turn up when the envelope that it gave way to has passed" {
+  var round = slipped(schedule(:garden, 0), 48_261)
+  expect hinted_until(edit round, 50_160, :joyce) == []
+  expect needs(round).first() == (Household.rossi, true)
+  expect hinted_until(edit round, 50_230, :joyce) == []
+}
+
+test "exactly the flip time is enough for a stray's hint" {
+  var round = slipped(schedule(:garden, 7), 39_503)
+  expect hinted_until(edit round, 41_362, :finch) == [(41_362, false)]
+  while not round.is_over() { follow_hint(edit round) }
+
+  [finch] = round.envelopes.filter(one => one.invitation.household == :finch) else panic("no Finch")
+  expect (finch.turn?.at, finch.due, finch.landed_in) == (some(53_096), 58_839, some(:sun))
+}
+
+test "a millisecond less than the flip time isn't enough for a stray's hint" {
+  var round = slipped(schedule(:castle, 6), 18_005)
+  expect hinted_until(edit round, 19_776, :novak) == []
+  expect cues_for(round, :abara).has(Cue { at: 19_776 + 449, is_held: false })
+}
+
 fn cues_for(round: Round, household: Household) -> List<Cue> {
   upcoming(round).filter(arrival => arrival.household == household).map(arrival => arrival.cue)
 }
@@ -99,10 +154,10 @@ fn slipped(take batch: Batch, time: Int) -> Round {
   round
 }
 
-// Plays a tenth of a second, by the first hint or else against it.
-fn follow_hint(edit round: Round, slips: Bool = false) {
+// Plays for a moment, by the first hint or else against it.
+fn follow_hint(edit round: Round, slips: Bool = false, ms: Int = 100) {
   if upcoming(round).first() is some(arrival) { round.set_lever(arrival.cue.is_held != slips) }
-  round.advance(round.now + 100)
+  round.advance(round.now + ms)
 }
 
 test "doing what the first hint says, ten times a second, wins every shuffle of every wedding" {
