@@ -1,5 +1,6 @@
+import random { Rng }
 import ./batch { Batch }
-import ./cues { Cue }
+import ./cues { Cue, cues_ahead, leads_home }
 import ./envelope { Envelope, Invitation }
 import ./guests { Household }
 import ./samples { small_batch, small_cues, small_post, small_tangle }
@@ -242,4 +243,81 @@ test "after any slips, the hints lose no envelope that's on course" (
     is_thrown_since = envelope.has_looped() and not had_looped[index]
     expect envelope.is_delivered() or not (were_on_course[index] or is_thrown_since)
   }
+}
+
+// Plays until the next envelope reaches a stop, or for a tenth of a second. The lever goes by the
+// first hint, except for one time in `odds`, when it goes against it.
+fn blunder_on(edit round: Round, edit rng: Rng, odds: Int) {
+  next_due = round.in_flight().map(envelope => envelope.due).min() else panic("the batch is over")
+  follow_hint(edit round, slips: rng.below(odds) == 0, ms: min(next_due - round.now, 100))
+}
+
+test "after any slips, a hint that reverses the one before it stands for the flip time" {
+  set_time_limit(120s)
+  (wedding, odds) = (each(Wedding.all), each(2, 4, 12))
+  for shuffle in 0..shuffle_count {
+    var round = Round(schedule(wedding, shuffle)), rng = random.stream(shuffle, odds)
+    var shown: Cue? = none, was_held = false, stands_until = 0
+    while not round.is_over() {
+      next = upcoming(round).first()?.cue
+      if next != shown {
+        expect round.now >= stands_until
+        if next is some(cue) and cue.is_held != was_held {
+          stands_until = round.now + wedding.flip_ms
+          was_held = cue.is_held
+        }
+      }
+
+      shown = next
+      blunder_on(edit round, edit rng, odds)
+    }
+  }
+}
+
+// What a stray that still has its second chance needs, if its next gate has a spring on one side.
+fn way_to_spring(stray: Envelope, round: Round) -> Cue? {
+  stops = round.batch.tangle.stops
+  :gate(gate) = stops[stray.chute.to] else return none
+  if stray.has_looped() { return none }
+  is_held = try [true, false].first_where(one => stops[gate.open_chute(one).to] is :spring(_))
+  Cue { at: stray.due, is_held }
+}
+
+// This model remembers all that envelopes on course have needed, where the page works it out
+// afresh.
+test "after any slips, the hints are every cue of those on course, and each rescue that's fair" {
+  set_time_limit(120s)
+  (wedding, odds) = (each(Wedding.all), each(2, 4, 12))
+  var rescues = 0
+  for shuffle in 0..shuffle_count {
+    var round = Round(schedule(wedding, shuffle)), rng = random.stream(shuffle, odds)
+    var needed = List<Cue>()
+    tangle = copy round.batch.tangle
+    while not round.is_over() {
+      plan = round.cues()
+      needed.retain(cue => cue.at <= round.now)
+      var fair = List<(Household, Cue)>()
+      for envelope in round.envelopes.filter(one => leads_home(one, tangle, plan)) {
+        ahead = cues_ahead(envelope, tangle, plan)
+        needed.extend(ahead)
+        fair.append(ahead.map(cue => (envelope.invitation.household, cue)))
+      }
+
+      for stray in round.envelopes.filter(one => not leads_home(one, tangle, plan)) {
+        cue = way_to_spring(stray, round) else continue
+        opposite = needed.filter(other => other.is_held != cue.is_held)
+        if opposite.all(other => (other.at - cue.at).abs() >= wedding.flip_ms) {
+          fair.push((stray.invitation.household, cue))
+          rescues += 1
+        }
+      }
+
+      hinted = upcoming(round).map(arrival => (arrival.household, arrival.cue))
+      near = fair.filter(((_, cue)) => cue.at <= round.now + 1600)
+      expect hinted.size == near.size and near.all(hint => hinted.has(hint))
+      blunder_on(edit round, edit rng, odds)
+    }
+  }
+
+  expect rescues > 0
 }
