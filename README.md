@@ -64,6 +64,18 @@ changes, so an envelope may leave before one that has waited longer.
 - A rescued invitation counts as delivered. Its place card has the wavy postmark, and the picture
   says how many "came by second post", if any did.
 
+### Hints for a stray
+
+An envelope that goes wrong at the first gate can still be steered to a spring at its next. That gate
+gets a hint and a ring only if it's at least the flip time from every gate where an envelope on course
+needs the opposite, before it or after it. Exactly the flip time is enough. Otherwise it gets neither,
+even once the other envelope has passed, though a player may still try the rescue unaided.
+
+- A gate counts if its envelope was on course as it got there, even if it went wrong there. The gates
+  that it then never reaches don't count.
+- Envelopes on course keep all their hints. After any slips, a hint that reverses the one before it
+  stands as the next hint for at least the flip time.
+
 ### The express
 
 The express service opens in the millisecond that the batch's last invitation first reaches the first
@@ -104,8 +116,8 @@ Second chances, by express or not:
   changes. If two envelopes reach springs together, the one posted first gets its turn first.
 - Once a spring has thrown an envelope up, the cues of its turn lead it home.
 - A player who meets every cue loses no envelope that's on course, and has the flip time for each
-  flip, however many are waiting. Steering a stray to a spring isn't covered: the hints for that can
-  ask for a quicker flip.
+  flip, however many are waiting. The hints, and so the time to steer a stray to a spring, are
+  only tested.
 - The express service is open exactly when every invitation has reached the first gate, and never at
   the start. An envelope that's thrown up from then on goes round in 3000 ms, and any other in the
   usual time. Either may also have to wait in the tray for its turn.
@@ -166,6 +178,10 @@ wedding's batch is made for that wedding's own chutes and flip time.
 - That hiding the tab, or losing the focus to another window, pauses the game.
 - That following the hints wins all 500 shuffles, and that on a perfect run they're exactly the coming
   cues. After random slips, they lose no envelope that's still on course, or that has a turn.
+- That in all 500, after random slips, the hints are exactly those that Hints for a stray gives, and
+  each one that reverses the last stands for the flip time. That relies on two facts about the five
+  weddings, which are tested too: every chute from a gate takes at least the flip time, and no two
+  strays need opposite things within it.
 - That in all 500, the hints rescue any one envelope that's sent from its second gate into a spring,
   and lose no other, with the wedding's flip time for every flip.
 - That waits are of a sensible length. With the lever never moved, none in the 500 is as long as a
@@ -194,8 +210,7 @@ wedding's batch is made for that wedding's own chutes and flip time.
 - Four households share each house and its mailbox. That lets a long batch have a different household
   on every envelope.
 - Each envelope gets one second chance. At its next spring it falls through to the goose or the goat.
-- A perfect run needs no loop. Steering a stray to a spring isn't promised, and the hints for that
-  give way to envelopes on course. The post doesn't come more slowly to make room for rescues, and a
+- A perfect run needs no loop. The post doesn't come more slowly to make room for rescues, and a
   looped envelope may briefly cover another.
 - A tray is about halfway round its loop. Its front place is in the loop itself, so an envelope that
   has no wait passes over the one that's lying there.

@@ -1,22 +1,20 @@
 // Which envelopes are about to reach a gate, and what they need of the lever.
 import ./cues { Cue }
+import ./envelope { Envelope }
 import ./round { Round }
-import ./routes { Arrival, arrivals_ahead }
+import ./routes { Arrival, arrivals_ahead, cue_behind, is_bound_for_home }
+import ./tangle { Tangle }
 
 pub const warning_ms = 1600
 
-// Steering a stray to a spring with a quicker flip than this would only cost another envelope.
-const quickest_rescue = 300
-
 // The soonest comes first. An envelope may reach two gates before another reaches one.
 pub fn upcoming(round: Round) -> List<Arrival> {
-  ways = round.in_flight().map(envelope => arrivals_ahead(envelope, round.batch.tangle))
-  all = ways.flatten()
-  planned = round.cues()
+  tangle = round.batch.tangle
   var near = List<Arrival>()
-  for way in ways {
-    for arrival in way {
-      if arrival.cue.at - round.now > warning_ms or not is_worth_it(arrival, all, planned) { break }
+  for envelope in round.in_flight() {
+    for arrival in arrivals_ahead(envelope, tangle) {
+      if arrival.cue.at - round.now > warning_ms { break }
+      if not is_bound_for_home(envelope, tangle) and must_give_way(arrival.cue, round) { break }
       near.push(arrival)
     }
   }
@@ -25,9 +23,19 @@ pub fn upcoming(round: Round) -> List<Arrival> {
 }
 
 // A stray gives way to the envelopes that are on course, whether on the perfect run or on a turn.
-fn is_worth_it(arrival: Arrival, all: [Arrival], planned: [Cue]) -> Bool {
-  planned.has(arrival.cue)
-    or not all.any(
-      other => planned.has(other.cue) and other.cue.clashes_with(arrival.cue, quickest_rescue)
-    )
+fn must_give_way(rescue: Cue, round: Round) -> Bool {
+  needed = round.in_flight().flat_map(envelope => cues_on_course(envelope, round.batch.tangle))
+  needed.any(cue => cue.clashes_with(rescue, round.batch.flip_ms))
+}
+
+// The gate that the envelope has just left still counts, even if it went wrong there, since the
+// player needs time to flip after it. Any gate before that was over the flip time ago.
+fn cues_on_course(envelope: Envelope, tangle: Tangle) -> List<Cue> {
+  var cues = List<Cue>()
+  if cue_behind(envelope, tangle) is some(cue) { cues.push(cue) }
+  if is_bound_for_home(envelope, tangle) {
+    cues.append(arrivals_ahead(envelope, tangle).map(arrival => arrival.cue))
+  }
+
+  cues
 }

@@ -1,7 +1,7 @@
 import random { Rng }
 import ./batch { Batch }
 import ./cues { Cue, cues_ahead, leads_home }
-import ./envelope { Envelope, Invitation }
+import ./envelope { Invitation }
 import ./guests { Household }
 import ./samples { small_batch, small_cues, small_post, small_tangle }
 import ./scheduler { Shuffle, schedule, shuffle_count }
@@ -25,7 +25,7 @@ test "an envelope's second gate is hinted ahead of another envelope's first, if 
 }
 
 test "the way to a spring is suggested unless it would misdirect an envelope that's on course" {
-  finch_arrives = each(5799, 5800)
+  finch_arrives = each(5999, 6000)
   post = small_post + [Invitation { household: :finch, posted_at: i32(finch_arrives - 5000) }]
   cues = small_cues
     + [Cue { at: finch_arrives, is_held: true }, Cue { at: finch_arrives + 1000, is_held: true }]
@@ -34,12 +34,12 @@ test "the way to a spring is suggested unless it would misdirect an envelope tha
   // Bloom's misses its first gate, and needs the lever let go at 5500 to reach the spring.
   round.play_perfectly(4000)
   round.advance(4500)
-  expect needs(round).has((:bloom, false)) == (finch_arrives == 5800)
+  expect needs(round).has((:bloom, false)) == (finch_arrives == 6000)
   expect needs(round).has((:finch, true))
 }
 
 test "the way to a spring also gives way to an envelope that has a turn" {
-  doyle_arrives = each(7299, 7300)
+  doyle_arrives = each(7499, 7500)
 
   // Costa's only keeps the chutes busy until Doyle's is posted.
   post = small_post + [
@@ -55,9 +55,9 @@ test "the way to a spring also gives way to an envelope that has a turn" {
   round.set_lever(false)
   round.advance(7000)
   round.set_lever(true)
-  round.advance(7300)
+  round.advance(7500)
   expect round.envelopes[1].turn?.at == 8000
-  expect needs(round).has((:doyle, false)) == (doyle_arrives == 7300)
+  expect needs(round).has((:doyle, false)) == (doyle_arrives == 7500)
   expect needs(round).has((:endo, true))
 }
 
@@ -320,4 +320,28 @@ test "after any slips, the hints are every cue of those on course, and each resc
   }
 
   expect rescues > 0
+}
+
+// The hints rely on these two, so a new wedding has to keep them.
+test "every chute from a gate takes at least the flip time" {
+  wedding = each(Wedding.all)
+  for stop in wedding.layout().tangle.stops {
+    if stop is :gate(gate) { expect min(gate.left.ms, gate.right.ms) >= wedding.flip_ms }
+  }
+}
+
+test "in every shuffle, no two strays need opposite things within the flip time" {
+  set_time_limit(120s)
+  wedding = each(Wedding.all)
+  for shuffle in 0..shuffle_count {
+    batch = schedule(wedding, shuffle)
+    rescues = batch.invitations.flat_map(invitation => {
+      posted = Envelope(invitation, batch.tangle)
+      is_right = routes.wants_held(posted, batch.tangle) else panic("it has no way home")
+      arrivals_ahead(posted.past_stop(batch.tangle, not is_right), batch.tangle)
+    })
+
+    expect rescues.size == batch.invitations.size
+    expect not rescues.any(one => rescues.any(two => one.cue.clashes_with(two.cue, batch.flip_ms)))
+  }
 }

@@ -1,5 +1,10 @@
 import test_tabs { becomes_true, css, wait }
-import ./playing { follow_hints, in_flight, letter, open_game, place_of, tally }
+import ./curve { Point }
+import ./playing {
+  OneShuffle, follow_hints, in_flight, letter, open_game, place_of, set_lever, start_with_slips,
+  tally,
+}
+import ./shuffles { Shuffles }
 
 with test_tabs
 
@@ -50,4 +55,25 @@ test "a gate gets no ring until the envelope has passed the one before it" {
   expect tab.count(css(".arrival")) == 2 and tab.count(css(".arrival circle")) == 1
   expect place_of(tab, ".arrival:has(circle)").y == 255.0
   expect place_of(tab, ".arrival:has(.hint.later)").y == 335.0
+}
+
+// Novak's goes the wrong way at 30256, and reaches the gate on the left at 32320. Bloom's needs the
+// opposite at the first gate, 308 ms later.
+test "a stray's gate gets no hint or ring if there isn't time for the flip"
+    with Shuffles = OneShuffle { shuffle: 0 } {
+  set_time_limit(120s)
+  tab = open_game()
+  start_with_slips(tab, [30_256], until: 30_300, wedding: :village)
+  novaks_gate = css(".arrival[transform='translate({Point(190, 385).svg()})']")
+  for _ in 303..323 {
+    expect tab.count(novaks_gate) == 0
+    if tab.texts(css(".hint.next")) is [advice] { set_lever(tab, advice == "HOLD") }
+    wait(100ms)
+  }
+
+  expect tab.texts(css(".hint.next")) == ["LET GO"]
+  expect place_of(tab, ".arrival:has(.hint.next)") == Point(380, 255)
+  expect (place_of(tab, letter("Novak")) - Point(190, 385)).length() < 5.0
+  follow_hints(tab, until: () => tab.count(css(".seating")) == 1)
+  expect tab.texts(css(".headline")) == ["15 of 16 households came"]
 }

@@ -24,6 +24,24 @@ pub fn houses(tangle: Tangle) -> List<Mailbox> {
   houses_below(tangle, tangle.feed.to).sorted_by(house => Int(house))
 }
 
+pub fn is_bound_for_home(envelope: Envelope, tangle: Tangle) -> Bool {
+  mailboxes_below(tangle, envelope.chute.to).has(envelope.home())
+}
+
+// What the envelope needed at the gate that its chute comes from, if it was on course there.
+pub fn cue_behind(envelope: Envelope, tangle: Tangle) -> Cue? {
+  for stop in tangle.stops {
+    :gate(gate) = stop else continue
+    if envelope.chute != gate.left and envelope.chute != gate.right { continue }
+    is_held = try [true, false].first_where(
+      held => mailboxes_below(tangle, gate.open_chute(held).to).has(envelope.home())
+    )
+    return Cue { at: envelope.due - envelope.chute.ms, is_held }
+  }
+
+  none
+}
+
 // Whether the lever should be held when this envelope reaches its next stop. One that has gone
 // astray wants a loop. It's none if the lever can't help.
 pub fn wants_held(envelope: Envelope, tangle: Tangle) -> Bool? {
