@@ -24,10 +24,11 @@ class Tab:
         self.session = self.call("Target.attachToTarget", targetId=target, flatten=True)
         self.resize(1280, 800)
 
-    def resize(self, width, height):
+    def resize(self, width, height, is_phone=False):
+        self.call("Emulation.setTouchEmulationEnabled", enabled=is_phone, maxTouchPoints=5)
         self.call(
             "Emulation.setDeviceMetricsOverride",
-            width=width, height=height, deviceScaleFactor=1, mobile=False,
+            width=width, height=height, deviceScaleFactor=1, mobile=is_phone,
         )
 
     def call(self, method, **params):
@@ -67,6 +68,9 @@ class Tab:
     def is_held(self):
         return self.run("document.querySelector('.lever').ariaPressed") == "true"
 
+    def text(self, selector):
+        return self.run(f"document.querySelector({selector!r})?.textContent")
+
     def box(self, selector):
         return self.run(f"document.querySelector({selector!r}).getBoundingClientRect().toJSON()")
 
@@ -104,6 +108,10 @@ class Tab:
 
     def finger_up(self, finger=1):
         self.send("Input.dispatchTouchEvent", type="touchEnd", touchPoints=[self.fingers.pop(finger)])
+
+    def tap(self, selector, finger=1):
+        self.finger_down(self.middle(selector), finger)
+        self.finger_up(finger)
 
     def move_key(self, key, is_down):
         self.send("Input.dispatchKeyEvent", type="keyDown" if is_down else "keyUp", key=key)
