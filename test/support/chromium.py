@@ -104,10 +104,17 @@ class Tab:
     def finger_down(self, point, finger=1, radius=1):
         x, y = point
         self.fingers[finger] = {"id": finger, "x": x, "y": y, "radiusX": radius, "radiusY": radius}
-        self.send("Input.dispatchTouchEvent", type="touchStart", touchPoints=[*self.fingers.values()])
+        self.send_touch("touchStart", self.fingers.values())
+
+    def finger_move(self, point, finger=1):
+        self.fingers[finger].update(x=point[0], y=point[1])
+        self.send_touch("touchMove", self.fingers.values())
 
     def finger_up(self, finger=1):
-        self.send("Input.dispatchTouchEvent", type="touchEnd", touchPoints=[self.fingers.pop(finger)])
+        self.send_touch("touchEnd", [self.fingers.pop(finger)])
+
+    def send_touch(self, kind, fingers):
+        self.send("Input.dispatchTouchEvent", type=kind, touchPoints=list(fingers))
 
     def tap(self, selector, finger=1):
         self.finger_down(self.middle(selector), finger)
