@@ -28,6 +28,8 @@ several strays, two could need opposite things in the same instant. So the condi
 - **Follow the ribbons.** A chute carries the color of each house that it leads to.
 - **Enter** presses the main button, unless you've tabbed to another control.
 - **Escape** pauses, and so does leaving the window.
+- **A second finger** can tap any enabled button, and the first goes on holding the lever. A finger
+  that slides off a button, or that lay on it while it was disabled, doesn't press it.
 - **Pause first to start over, or to choose a wedding.** Those buttons are disabled while your own
   batch is running, countdown included, until the seating picture appears.
 - **Watch a perfect run** has the page play your batch, and then you can try the same one. The lever
@@ -173,6 +175,8 @@ wedding's batch is made for that wedding's own chutes and flip time.
 - That each press and release counts at its own time on a busy page, whatever was clicked before.
 - That the clock keeps time, and that pausing, starting over and Enter work.
 - That no single press, by mouse, finger or keyboard, throws away your batch while it's running.
+- That a button answers a second finger's tap once, just as it does a single finger's. The touches are
+  Chromium's emulated ones, and no real phone was tried.
 - That each kind of hold lasts through every phase of the game, and that the mouse's main button holds
   the lever, whatever its other buttons do.
 - That hiding the tab, or losing the focus to another window, pauses the game.
@@ -233,7 +237,7 @@ site in Chromium, for what a page test can't do, and need Python 3.10 or later.
 | State | game, frames, shuffles, saved, sound |
 | The post room | board, machine, post, hints, mailboxes, emblems, animals |
 | The wedding | seating, venue, people |
-| The controls | app, lever, desk, picker, help |
+| The controls | app, lever, fingers, desk, picker, help |
 
 The page uses Stet's look and icons. It leaves out widgets/shortcuts, which doesn't hear a key being
 let go; widgets/tabs, whose arrow keys would throw away a batch in play; and widgets/dialog, since

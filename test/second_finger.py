@@ -58,7 +58,9 @@ with open_game() as tab:
         for order, surface in zip(ORDERS, surfaces):
             go_to(tab, phase)
             move_fingers(tab, order, {1: surface, 2: button})
-            assert on_show(tab) == expected and not tab.is_held(), (phase, button, order, surface)
+            assert on_show(tab) == expected, (phase, button, order, surface)
+            is_demo = tab.text(OTHER) == "My turn"
+            assert is_demo or not tab.is_held(), (phase, button, order, surface)
 
     # A finger that slides off a button presses neither that one nor the one that it ends on.
     go_to(tab, "paused")
@@ -85,3 +87,14 @@ with open_game() as tab:
         assert tab.text(MAIN) == label and tab.is_held(), label
     tab.finger_up()
     assert not tab.is_held()
+
+    # Two fingers that zoom the page press nothing, though the buttons move along under them.
+    go_to(tab, "paused")
+    before, (x, y) = on_show(tab), tab.middle(OTHER)
+    tab.finger_down((x - 20, y))
+    tab.finger_down((x + 20, y), finger=2)
+    for spread in range(25, 80, 5):
+        tab.finger_move((x - spread, y))
+        tab.finger_move((x + spread, y), finger=2)
+    move_fingers(tab, [2, 1], {})
+    assert tab.run("visualViewport.scale") > 1 and on_show(tab) == before

@@ -1,6 +1,7 @@
 // A game in which one lever flips every gate in a tangle of mail chutes.
 import ./board { Board }
 import ./desk { Desk, press_main_button }
+import ./fingers { listen_to_fingers }
 import ./frames { EveryFrame, Frames }
 import ./game
 import ./help { Help }
@@ -30,7 +31,13 @@ with Frames = EveryFrame {}, Shuffles = AnyShuffle {}
 view Page() {
   // A click that misses the controls leaves the focus here. If nothing had it, these handlers would
   // get copies of the keys' events, which are stamped with the time that they were copied.
-  <main class="dark" tabindex="-1" on.keydown={press_key(event)} on.keyup={release_key(event)}>
+  <main
+    class="dark"
+    tabindex="-1"
+    on.mount={listen_to_fingers()}
+    on.keydown={press_key(event)}
+    on.keyup={release_key(event)}
+  >
     <header>
       <h1>"One Lever, " <em>"Every Chute"</em></h1>
     </header>
