@@ -1,5 +1,5 @@
 #!/usr/bin/env -S python3 -B
-"""A touch whose center is on the chutes holds the lever, however near it is to a button."""
+"""A touch whose center is on the chutes or the lever holds it, however near it is to a button."""
 from itertools import product
 
 from support.chromium import open_game
@@ -23,6 +23,14 @@ def check_touch(tab, point, radius):
     assert not tab.is_held() and on_show() == before, where
 
 
+def points_round(box):
+    """These are a pixel inside each edge, and go as far as the rounded corners."""
+    left, right, top, bottom = box["left"], box["right"], box["top"], box["bottom"]
+    for share in [0, 0.3, 0.7, 1]:
+        x, y = left + 14 + (right - left - 28) * share, top + 14 + (bottom - top - 28) * share
+        yield from [(x, top + 1), (x, bottom - 1), (left + 1, y), (right - 1, y)]
+
+
 with open_game() as tab:
     for size, main_label in product([(375, 553), (390, 664)], ["Pause", "Carry on"]):
         tab.resize(*size, is_phone=True)
@@ -35,3 +43,10 @@ with open_game() as tab:
             tab.finger_down(tab.middle("[aria-label='The Garden Party']"), radius=20)
             tab.finger_up()
             assert tab.text(".desk h2") == "The Garden Party", size
+
+    for size, main_label in product([(375, 553), (390, 740), (844, 390)], ["Pause", "Carry on"]):
+        tab.resize(*size, is_phone=True)
+        for surface, radii in [(".board", [10, 25]), (".lever", [25])]:
+            start(tab, main_label)
+            for point, radius in product(points_round(tab.box(surface)), radii):
+                check_touch(tab, point, radius)
