@@ -177,6 +177,8 @@ wedding's batch is made for that wedding's own chutes and flip time.
 - That no single press, by mouse, finger or keyboard, throws away your batch while it's running.
 - That a button answers a second finger's tap once, just as it does a single finger's. The touches are
   Chromium's emulated ones, and no real phone was tried.
+- That a fingertip whose center is on the chutes or the lever holds it and presses nothing else, all
+  round their edges, and that one on the seating picture doesn't choose a wedding.
 - That each kind of hold lasts through every phase of the game, and that the mouse's main button holds
   the lever, whatever its other buttons do.
 - That hiding the tab, or losing the focus to another window, pauses the game.

@@ -2,6 +2,7 @@
 """A touch whose center is on the chutes or the lever holds it, however near it is to a button."""
 from itertools import product
 
+from support.busy_tab import BusyTab
 from support.chromium import open_game
 
 
@@ -50,3 +51,15 @@ with open_game() as tab:
             start(tab, main_label)
             for point, radius in product(points_round(tab.box(surface)), radii):
                 check_touch(tab, point, radius)
+
+# A flip that comes after the seating picture has replaced the chutes doesn't dismiss it.
+with open_game(BusyTab) as tab:
+    tab.resize(390, 664, is_phone=True)
+    tab.start_batch()
+    tab.draw_until(70_000)
+    tab.wait_until("document.querySelector('.seating')")
+    tab.now = 0  # An input can't be stamped in the future.
+    for point in points_round(tab.box(".seating")):
+        tab.finger_down(point, radius=25)
+        tab.finger_up()
+    assert tab.text(".headline") == "0 of 12 households came"

@@ -43,7 +43,8 @@ view Page() {
     </header>
     <Picker/>
     if game.phase == :finished {
-      <div class="stage"><Seating sorted={game.current}/></div>
+      // As on the chutes, the handler keeps a touch at the edge from being moved to a wedding.
+      <div class="stage" on.mousedown={}><Seating sorted={game.current}/></div>
     } else {
       <PostRoom/>
     }

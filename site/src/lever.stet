@@ -30,6 +30,8 @@ pub view Holdable(surface: Surface, children: view(), ...div) {
     on.pointerup={release(event.id, event.time_stamp)}
     on.pointercancel={release(event.id, event.time_stamp)}
     on.pointerleave={release(event.id, event.time_stamp)}
+    // If nothing under a touch listens for the mouse, the browser moves it to a button that's near.
+    on.mousedown={}
     on.contextmenu={event.prevent_default()}
   >
     children()
