@@ -105,3 +105,18 @@ test "at every wedding, the trays are clear of the gates, the signs and the inco
 test "the help explains the trays" {
   expect open_game().has_text(css(".help"), "waits in the tray")
 }
+
+// Doyle's came by express, so it's back at the first gate sooner, though it leaves the tray later.
+test "an express lies behind an envelope that leaves the tray before it" {
+  set_time_limit(120s)
+  tab = open_game()
+  tab.click("The Village Hall")
+  tab.click("Start sorting")
+  tab.key_down("space")
+  wait(47_700ms)
+  expect in_trays(tab) == ["Haas", "Doyle"]
+  front = place_of(tab, letter("Haas"))
+  expect front.x == 726.0 and place_of(tab, letter("Doyle")).x == 672.0
+  wait(400ms)
+  expect in_trays(tab) == ["Doyle"] and place_of(tab, letter("Doyle")) == front
+}

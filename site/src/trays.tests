@@ -50,6 +50,21 @@ test "the next to leave is in front, even of one that was in the tray first" {
   expect orders == [[], [:iqbal], [:costa, :iqbal], [:iqbal]]
 }
 
+test "an express that leaves a moment later is second in the tray" {
+  var round = Round(schedule(:elopement, 0))
+  orders: List<(Int, List<Household>)> = [
+    (38_500, [:lopez, :bloom]),
+    (39_043, [:lopez, :bloom]),
+    (39_044, [:bloom]),
+    (39_126, [:bloom]),
+    (39_127, []),
+  ]
+  for (time, order) in orders {
+    round.advance(time)
+    expect households_in(round, 0) == order
+  }
+}
+
 test "with the lever held throughout at the Castle, the right tray has 11 at its fullest" {
   var round = Round(schedule(:castle, 1)), fullest = 0
   round.set_lever(true)
