@@ -26,6 +26,20 @@ pub fn is_waiting(envelope: Envelope, now: Int) -> Bool {
 
 // The envelopes in this loop's tray, with the next to leave first.
 pub fn waiting_in(round: Round, chute: Chute) -> List<Envelope> {
+  claim is_permutation(
+    result,
+    round.envelopes.filter(one => one.chute.id == chute.id and is_waiting(one, round.now)),
+  )
+
+  // For as long as an envelope lies there, so do all those behind it.
+  claim every behind in 0..result.size {
+    every front in 0..behind {
+      every time in round.now..result[front].due {
+        if is_waiting(result[front], time) { is_waiting(result[behind], time) }
+      }
+    }
+  }
+
   round.envelopes
     .filter(envelope => envelope.chute.id == chute.id and is_waiting(envelope, round.now))
     .sorted_by(envelope => envelope.due)
