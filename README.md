@@ -60,7 +60,8 @@ If two reach springs in the same millisecond, the one posted first gets its turn
 changes, so an envelope may leave before one that has waited longer.
 
 - The envelope keeps its speed, and spends any time that it has to spare in its loop's tray, which is
-  never full. A tray shows the next three to leave, with the first in front, and counts the others.
+  never full. A tray shows the next three to leave it, express or not, with the first in front, and
+  counts the others.
 - A waiting envelope counts as To go, and the seating picture waits for it. A pause stops its wait.
 - Rings and hints treat an envelope that has a turn as on course, until it takes a wrong gate.
 - A rescued invitation counts as delivered. Its place card has the wavy postmark, and the picture
@@ -117,6 +118,8 @@ Second chances, by express or not:
 - A turn is the first millisecond that meets the two conditions under Second chances, and it never
   changes. If two envelopes reach springs together, the one posted first gets its turn first.
 - Once a spring has thrown an envelope up, the cues of its turn lead it home.
+- A tray's list has just the envelopes that are lying in it, and none leaves from behind another.
+  Drawing that list is only tested.
 - A player who meets every cue loses no envelope that's on course, and has the flip time for each
   flip, however many are waiting. The hints, and so the time to steer a stray to a spring, are
   only tested.
@@ -146,7 +149,6 @@ The game's clock:
 **What these proofs leave out.** Every time above is a time on the game's clock. That this clock keeps
 pace with real time, and that a press moves the lever at the moment when it was really made, are only
 tested. So is all that the page shows, including the hints, the trays and which buttons are offered.
-REVIEWS.md has a known fault in the order of a tray.
 
 ### Checked on every batch
 

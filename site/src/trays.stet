@@ -42,5 +42,5 @@ pub fn waiting_in(round: Round, chute: Chute) -> List<Envelope> {
 
   round.envelopes
     .filter(envelope => envelope.chute.id == chute.id and is_waiting(envelope, round.now))
-    .sorted_by(envelope => envelope.due)
+    .sorted_by(envelope => wait_left(envelope, round.now))
 }
