@@ -1,7 +1,14 @@
-import test_tabs { BrowserTab, css, open_blank_tab, open_tab, wait }
+import test_tabs { BoundingBox, BrowserTab, css, open_blank_tab, open_tab, wait }
 import ./playing { click_in, open_game, tap_in }
 
 with test_tabs
+
+fn is_within(box: BoundingBox, width: Int, height: Int) -> Bool {
+  box.x >= 0.0
+    and box.x + box.width <= F64(width)
+    and box.y >= 0.0
+    and box.y + box.height <= F64(height)
+}
 
 // Resizes the window, and expects all that a player needs to be wholly in it, with no overlap.
 fn expect_to_fit(tab: BrowserTab, width: Int, height: Int) {
@@ -13,8 +20,7 @@ fn expect_to_fit(tab: BrowserTab, width: Int, height: Int) {
   expect panels.size == 4 and parts.size == 12
   for boxes in [panels, parts] {
     for index, box in boxes {
-      expect box.x >= 0.0 and box.x + box.width <= F64(width)
-      expect box.y >= 0.0 and box.y + box.height <= F64(height)
+      expect is_within(box, width, height)
       expect not boxes[..index].any(other => other.overlaps(box))
     }
   }
@@ -86,6 +92,42 @@ test "a window that's just tall enough keeps the full-size lever and chutes" {
   expect_to_fit(tab, width, height)
   expect tab.bounding_box("Lever").height > 90.0
   expect tab.bounding_box(css(".board")).width == F64(width - 16)
+}
+
+fn expect_settings_to_fit(tab: BrowserTab, width: Int, height: Int) {
+  expect_to_fit(tab, width, height)
+  others = tab.bounding_boxes(css("h1, .picker, .stage, .desk, .lever, .help li"))
+  [hints, sound] = tab.bounding_boxes(css(".settings button")) else panic("there are two settings")
+  expect not hints.overlaps(sound)
+  for box in [hints, sound] {
+    expect is_within(box, width, height) and not others.any(other => other.overlaps(box))
+  }
+}
+
+fn expect_to_fit_laptops(tab: BrowserTab) {
+  for (width, height) in [(1366, 657), (1280, 720), (1280, 600)] {
+    expect_settings_to_fit(tab, width, height)
+  }
+}
+
+test "a laptop shows the settings too, in every phase" {
+  set_time_limit(120s)
+  tab = open_with_results(has_touch: false)
+  for button in [
+    "The Royal Wedding",
+    "Watch a perfect run",
+    "My turn",
+    "Start sorting",
+    "Pause",
+    "Carry on",
+  ] {
+    tab.click(button)
+    expect_to_fit_laptops(tab)
+  }
+
+  wait(70s)
+  expect tab.count(css(".seating")) == 1
+  expect_to_fit_laptops(tab)
 }
 
 type Press = mouse | finger | keyboard
