@@ -130,6 +130,15 @@ test "a laptop shows the settings too, in every phase" {
   expect_to_fit_laptops(tab)
 }
 
+test "the settings fit too in all sorts of wide windows, from 900 by 540" {
+  set_time_limit(120s)
+  tab = open_with_results(has_touch: each(true, false))
+  tab.click("The Royal Wedding")
+  for width in [900, 1099, 1100, 1440, 1920] {
+    for height in 540..=860 by 40 { expect_settings_to_fit(tab, width, height) }
+  }
+}
+
 type Press = mouse | finger | keyboard
 
 // Presses the page's nth control or surface. Tab stops short of leaving the page, which would
