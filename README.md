@@ -44,6 +44,9 @@ pixels high. Where that takes more room than there is, the title, the card and t
 smaller. Next the title moves down to the help, which may be below the edge. Only then do the chutes
 shrink, to no less than 300 pixels wide.
 
+On a laptop, Hints and Sound show with them, above the help's sentences, which may run below the edge.
+They come first in any window that's wider than it's high, and at least 480 pixels high.
+
 ## Second chances
 
 When a spring throws an envelope up, it's given its **turn**: the instant at which it will reach the
@@ -205,6 +208,8 @@ wedding's batch is made for that wedding's own chutes and flip time.
   picture, with its postmarks.
 - That everything fits, with no overlap and with a lever at least 44 pixels high: in every phase at
   375 by 553, 360 by 640 and 390 by 664, and before the start in a range of other windows.
+- That Hints and Sound fit too: in every phase at 1366 by 657, 1280 by 720 and 1280 by 600, and before
+  the start in a range of wide windows from 900 by 540.
 - After every event in every page test: that the tangle on show is the one being played, that the
   lever follows the player's grip except in the course of a watched perfect run, and that nobody is
   seated before the batch is over.

@@ -7,3 +7,9 @@ b { color: var(--paper); }
 .settings { display: flex; gap: 0.5rem; }
 button { flex: 1; border: 1px solid #35585a; background: none; color: #9db5b1; }
 button[aria-pressed="true"] { border-color: var(--brass-dark); background: var(--wall); color: var(--paper); }
+
+/* On a laptop, it's the sentences that run below the edge. On a phone, even on its side, they keep
+   the settings away from the thumb that's on the lever. */
+@media (orientation: landscape) and (min-height: 30rem) {
+  .settings { order: -1; }
+}
