@@ -12,15 +12,6 @@ only been tried in Chromium.
     stet test --thorough --scripts    # runs the tests, some of them in Chromium
     stet release                      # writes the site to site/dist
 
-## An open question
-
-**May an express be late, to keep a second chance fair?** Its ticket has it back at the first gate in
-exactly 3000 ms, and doesn't mention the two conditions that every turn has to meet (see Second
-chances). The two can clash. At the Elopement's shuffle 0, slip Haas at 31806. It would be back at
-36905 and need the lever held, 559 ms after Finch needs it let go, where the wedding promises 800. With
-several strays, two could need opposite things in the same instant. So the conditions stand: where
-3000 ms would break one, and only there, the express waits in the tray for its first fair moment.
-
 ## Playing
 
 - **Hold Space,** or press on the lever or the chutes. White gates swing right, and black ones, which
@@ -89,9 +80,11 @@ gate. From then on both loops' signs read EXPRESS, in a watched perfect run too,
 
 - An envelope that a spring throws up in that millisecond, or later, goes by express. It goes round
   either loop at an even speed in 3000 ms, at every wedding, and on from the first gate as usual.
-- In all else it's like any looped envelope. So its turn is 3000 ms after it reached the spring if
-  that meets the two conditions above, and otherwise it spends the difference in the tray. At its
-  second spring it still drops to the goose or the goat.
+- An express may be late, to keep its turn fair. Its turn is 3000 ms after it reached the spring if
+  that meets the two conditions above. Otherwise it waits in the tray for its first fair moment,
+  however long that takes.
+- In all else it's like any looped envelope. At its second spring it still drops to the goose or the
+  goat.
 - An envelope that was thrown up earlier keeps its speed and its turn, and an express may overtake it.
 
 ## The rules

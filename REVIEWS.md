@@ -1,5 +1,8 @@
 # Reviews
 
+The four bugs below have since been fixed, and the owner has answered the questions. README.md has the
+rules as they stand.
+
 ## 2027-01-09, at 93b7e4b
 
 Two bugs were found, and both were seen on the built page in Chromium. Times are milliseconds on the
