@@ -31,6 +31,8 @@ fn must_give_way(rescue: Cue, round: Round) -> Bool {
 // The gate that the envelope has just left still counts, even if it went wrong there, since the
 // player needs time to flip after it. Any gate before that was over the flip time ago.
 fn cues_on_course(envelope: Envelope, tangle: Tangle) -> List<Cue> {
+  proved require envelope.is_in(tangle)
+
   var cues = List<Cue>()
   if cue_behind(envelope, tangle) is some(cue) { cues.push(cue) }
   if is_bound_for_home(envelope, tangle) {
