@@ -35,8 +35,8 @@ pixels high. Where that takes more room than there is, the title, the card and t
 smaller. Next the title moves down to the help, which may be below the edge. Only then do the chutes
 shrink, to no less than 300 pixels wide.
 
-On a laptop, Hints and Sound show with them, above the help's sentences, which may run below the edge.
-They come first in any window that's wider than it's high, and at least 480 pixels high.
+On a laptop, Hints and Sound show with them, and the help's sentences may run below the edge. The two
+buttons are above the sentences in any window that's wider than it's high, and at least 480 pixels high.
 
 ## Second chances
 
@@ -114,8 +114,8 @@ Second chances, by express or not:
 - A turn is the first millisecond that meets the two conditions under Second chances, and it never
   changes. If two envelopes reach springs together, the one posted first gets its turn first.
 - Once a spring has thrown an envelope up, the cues of its turn lead it home.
-- A tray's list has just the envelopes that are lying in it, and none leaves from behind another.
-  Drawing that list is only tested.
+- A tray's order leaves out no envelope that's lying there, and none leaves from behind another.
+  Working out when each one lies there, and drawing them, are only tested.
 - A player who meets every cue loses no envelope that's on course, and has the flip time for each
   flip, however many are waiting. The hints, and so the time to steer a stray to a spring, are
   only tested.

@@ -23,7 +23,8 @@ def go_to(tab, phase):
 
 def on_show(tab):
     texts = [tab.text(part) for part in [".desk h2", ".buttons"]]
-    return texts, tab.run("[...document.querySelectorAll('.settings button')].map(b => b.ariaPressed)")
+    settings = "[...document.querySelectorAll('.settings button')].map(one => one.ariaPressed)"
+    return texts, tab.run(settings)
 
 
 def move_fingers(tab, order, targets):
@@ -44,7 +45,8 @@ with open_game() as tab:
         tab.tap(OTHER, finger=2)
         assert (tab.text(MAIN), tab.text(OTHER)) == ("Pause", "Start over"), (size, surface)
         tab.tap(MAIN, finger=2)
-        assert (tab.text(".banner"), tab.text(".words strong")) == ("Paused", "Held"), (size, surface)
+        assert tab.text(".banner") == "Paused", (size, surface)
+        assert tab.text(".words strong") == "Held", (size, surface)
         tab.finger_up()
         assert tab.text(".banner") == "Paused" and not tab.is_held(), (size, surface)
 

@@ -80,10 +80,8 @@ with open_game(BusyTab) as tab:
         assert not joyce_goes_right(tab, clicked, hold_and_let_go), clicked
 
     # No place that can be clicked makes a key late.
-    for clicked, is_held in product(
-        [".tally", ".help li", ".lever", ".settings button", ".picker button", ".buttons :disabled"],
-        [True, False],
-    ):
+    buttons = [".lever", ".settings button", ".picker button", ".buttons :disabled"]
+    for clicked, is_held in product([".tally", ".help li", *buttons], [True, False]):
         moves = [(1000, space, not is_held), (1475, space, is_held)]
         assert joyce_goes_right(tab, clicked, moves) == is_held, (clicked, is_held)
 

@@ -34,8 +34,8 @@ class BusyTab(Tab):
 
     def start_batch(self):
         self.wait_until(f"performance.now() > {LAG_MS}")
-        self.started_at, origin = self.run(f"[performance.now() - {LAG_MS}, performance.timeOrigin]")
-        self.epoch_ms, self.now = origin + self.started_at, 0
+        self.started_at = self.run("performance.now()") - LAG_MS
+        self.epoch_ms, self.now = self.run("performance.timeOrigin") + self.started_at, 0
         self.click("[aria-label='The Elopement']")
         self.click("#main-button")
         self.draw_until(0)
