@@ -5,10 +5,43 @@ import ./envelope { Invitation }
 import ./guests { Household }
 import ./samples { small_batch, small_cues, small_post, small_tangle }
 import ./scheduler { Shuffle, schedule, shuffle_count }
+import ./slips { envelope_for, landing, next_due, played }
 import ./weddings { Wedding }
 
 fn needs(round: Round) -> List<(Household, Bool)> {
   upcoming(round).map(arrival => (arrival.household, arrival.cue.is_held))
+}
+
+fn hints_for(round: Round, household: Household) -> List<Cue> {
+  upcoming(round).filter(arrival => arrival.household == household).map(arrival => arrival.cue)
+}
+
+// Plays for a moment, by the first hint or else against it.
+fn follow_hint(edit round: Round, slips: Bool = false, ms: Int = 100) {
+  if upcoming(round).first() is some(arrival) { round.set_lever(arrival.cue.is_held != slips) }
+  round.advance(round.now + ms)
+}
+
+fn follow_hints_to_end(edit round: Round) {
+  while not round.is_over() { follow_hint(edit round) }
+}
+
+// Plays a millisecond at a time by the first hint, and returns all that's hinted for the household.
+fn hinted_until(edit round: Round, until: Int, household: Household) -> List<(Int, Bool)> {
+  var hinted = List<Cue>()
+  while round.now < until {
+    hinted.append(hints_for(round, household).filter(cue => not hinted.has(cue)))
+    follow_hint(edit round, ms: 1)
+  }
+
+  hinted.map(cue => (cue.at, cue.is_held))
+}
+
+// Plays until the next envelope reaches a stop, or for a tenth of a second. The lever goes by the
+// first hint, except for one time in `odds`, when it goes against it.
+fn blunder_on(edit round: Round, edit rng: Rng, odds: Int) {
+  due = next_due(round) else panic("the batch is over")
+  follow_hint(edit round, slips: rng.below(odds) == 0, ms: min(due - round.now, 100))
 }
 
 test "the arrivals that are near come in order, with what each needs" {
@@ -63,102 +96,64 @@ test "the way to a spring also gives way to an envelope that has a turn" {
 
 test "a turn is hinted from gate to gate, until its envelope takes a wrong one" {
   is_wrong = each(false, true)
-  var round = slipped(schedule(:elopement, 0), 7591)
+  var round = played(schedule(:elopement, 0), [7591], until: 7591)
   while round.now < 21_700 { follow_hint(edit round) }
 
-  expect cues_for(round, :doyle) == [Cue { at: 21_800, is_held: false }]
+  expect hints_for(round, :doyle) == [Cue { at: 21_800, is_held: false }]
   round.set_lever(is_wrong)
   round.advance(21_800)
   while round.now < 24_200 { follow_hint(edit round) }
 
-  expect cues_for(round, :doyle)
+  expect hints_for(round, :doyle)
     == (if is_wrong { [] } else { [Cue { at: 24_291, is_held: true }] })
 }
 
 test "an express is hinted from gate to gate, like any other envelope that has a turn" {
-  var round = slipped(schedule(:elopement, 0), 36_346), hinted = List<Cue>()
-  while not round.is_over() {
-    hinted.append(cues_for(round, :finch).filter(cue => not hinted.has(cue)))
-    follow_hint(edit round)
-  }
-
-  expect hinted.map(cue => (cue.at, cue.is_held))
+  var round = played(schedule(:elopement, 0), [36_346], until: 36_346)
+  expect hinted_until(edit round, 47_701, :finch)
     == [(41_445, true), (43_936, false), (45_847, true)]
-}
-
-// Plays a millisecond at a time by the first hint, and returns all that's hinted for the household.
-fn hinted_until(edit round: Round, until: Int, household: Household) -> List<(Int, Bool)> {
-  var hinted = List<Cue>()
-  while round.now < until {
-    hinted.append(cues_for(round, household).filter(cue => not hinted.has(cue)))
-    follow_hint(edit round, ms: 1)
-  }
-
-  hinted.map(cue => (cue.at, cue.is_held))
+  expect round.is_over()
 }
 
 test "a stray gets no hint just ahead of a gate where an envelope on course needs the opposite" {
-  var round = slipped(schedule(:village, 0), 30_256)
+  var round = played(schedule(:village, 0), [30_256], until: 30_256)
   expect hinted_until(edit round, 32_320, :novak) == []
-  expect cues_for(round, :bloom) == [Cue { at: 32_628, is_held: false }]
-  while not round.is_over() { follow_hint(edit round) }
-
+  expect hints_for(round, :bloom) == [Cue { at: 32_628, is_held: false }]
+  follow_hints_to_end(edit round)
   expect round.delivered_count() == 15
 }
 
 test "a rescue that isn't hinted can still be made" {
-  var round = slipped(schedule(:village, 0), 30_256)
+  var round = played(schedule(:village, 0), [30_256], until: 30_256)
   _ = hinted_until(edit round, 32_319, :novak)
   round.set_lever(true)
   round.advance(32_627)
   round.set_lever(false)
-  while not round.is_over() { follow_hint(edit round) }
-
-  [novak] = round.envelopes.filter(one => one.invitation.household == :novak) else panic("no Novak")
-  expect (novak.turn?.at, novak.due, novak.landed_in) == (some(42_606), 48_111, some(:anchor))
+  follow_hints_to_end(edit round)
+  expect envelope_for(round, :novak).turn?.at == 42_606
+  expect landing(round, :novak) == (:anchor, 48_111)
   expect round.astray_count() == 0
 }
 
 test "a stray's hint doesn't turn up when the envelope that it gave way to has passed" {
-  var round = slipped(schedule(:garden, 0), 48_261)
+  var round = played(schedule(:garden, 0), [48_261], until: 48_261)
   expect hinted_until(edit round, 50_160, :joyce) == []
   expect needs(round).first() == (Household.rossi, true)
   expect hinted_until(edit round, 50_230, :joyce) == []
 }
 
 test "exactly the flip time is enough for a stray's hint" {
-  var round = slipped(schedule(:garden, 7), 39_503)
+  var round = played(schedule(:garden, 7), [39_503], until: 39_503)
   expect hinted_until(edit round, 41_362, :finch) == [(41_362, false)]
-  while not round.is_over() { follow_hint(edit round) }
-
-  [finch] = round.envelopes.filter(one => one.invitation.household == :finch) else panic("no Finch")
-  expect (finch.turn?.at, finch.due, finch.landed_in) == (some(53_096), 58_839, some(:sun))
+  follow_hints_to_end(edit round)
+  expect envelope_for(round, :finch).turn?.at == 53_096
+  expect landing(round, :finch) == (:sun, 58_839)
 }
 
 test "a millisecond less than the flip time isn't enough for a stray's hint" {
-  var round = slipped(schedule(:castle, 6), 18_005)
+  var round = played(schedule(:castle, 6), [18_005], until: 18_005)
   expect hinted_until(edit round, 19_776, :novak) == []
-  expect cues_for(round, :abara).has(Cue { at: 19_776 + 449, is_held: false })
-}
-
-fn cues_for(round: Round, household: Household) -> List<Cue> {
-  upcoming(round).filter(arrival => arrival.household == household).map(arrival => arrival.cue)
-}
-
-// Plays perfectly up to the cue at this time, and has the lever wrong for that one.
-fn slipped(take batch: Batch, time: Int) -> Round {
-  cue = batch.cues.first_where(one => one.at == time) else panic("no cue is at that time")
-  var round = Round(batch)
-  round.play_perfectly(time - 1)
-  round.set_lever(not cue.is_held)
-  round.advance(time)
-  round
-}
-
-// Plays for a moment, by the first hint or else against it.
-fn follow_hint(edit round: Round, slips: Bool = false, ms: Int = 100) {
-  if upcoming(round).first() is some(arrival) { round.set_lever(arrival.cue.is_held != slips) }
-  round.advance(round.now + ms)
+  expect hints_for(round, :abara).has(Cue { at: 19_776 + 449, is_held: false })
 }
 
 test "doing what the first hint says, ten times a second, wins every shuffle of every wedding" {
@@ -166,8 +161,7 @@ test "doing what the first hint says, ten times a second, wins every shuffle of 
   wedding = each(Wedding.all)
   for shuffle in 0..shuffle_count {
     var round = Round(schedule(wedding, shuffle))
-    while not round.is_over() { follow_hint(edit round) }
-
+    follow_hints_to_end(edit round)
     expect round.astray_count() == 0
   }
 }
@@ -196,7 +190,7 @@ test "in every shuffle, the hints rescue any one envelope from a spring, with ti
 
       // No slip sends just this one astray if another is at a gate in the same millisecond.
       if batch.cues.count(cue => cue == second) > 1 { continue }
-      var round = slipped(batch, second.at), last = second
+      var round = played(batch, [second.at], until: second.at), last = second
       while not round.is_over() {
         next = upcoming(round).first()?.cue else {
           round.advance(round.now + 1000)
@@ -237,19 +231,11 @@ test "after any slips, the hints lose no envelope that's on course" (
         and routes.mailboxes_below(round.batch.tangle, envelope.chute.to).has(envelope.home()))
   )
   had_looped = round.envelopes.map(envelope => envelope.has_looped())
-  while not round.is_over() { follow_hint(edit round) }
-
+  follow_hints_to_end(edit round)
   for index, envelope in round.envelopes {
     is_thrown_since = envelope.has_looped() and not had_looped[index]
     expect envelope.is_delivered() or not (were_on_course[index] or is_thrown_since)
   }
-}
-
-// Plays until the next envelope reaches a stop, or for a tenth of a second. The lever goes by the
-// first hint, except for one time in `odds`, when it goes against it.
-fn blunder_on(edit round: Round, edit rng: Rng, odds: Int) {
-  next_due = round.in_flight().map(envelope => envelope.due).min() else panic("the batch is over")
-  follow_hint(edit round, slips: rng.below(odds) == 0, ms: min(next_due - round.now, 100))
 }
 
 test "after any slips, a hint that reverses the one before it stands for the flip time" {

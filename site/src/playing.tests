@@ -3,6 +3,7 @@ import test_tabs { BoundingBox, BrowserTab, css, open_tab, wait }
 import ./curve { Point }
 import ./scheduler { Shuffle, schedule }
 import ./shuffles { Shuffles }
+import ./slips { lever_moves }
 import ./weddings { Wedding }
 
 // Sound needs a real browser, which is slower, so most tests turn it off.
@@ -93,17 +94,16 @@ pub fn move_lever(tab: BrowserTab, hand: Hand, is_held: Bool) {
 }
 
 // Starts the wedding's shuffle 0, and plays it up to `until` with the lever right at each gate,
-// except at the times of these slips. It knows only the cues of the perfect run.
+// except at these slips.
 pub fn start_with_slips(tab: BrowserTab, slips: [Int], until: Int, wedding: Wedding = :elopement) {
   tab.click(wedding.title)
   tab.click("Start sorting")
   tab.press("space")  // This starts the clock at once.
   var now = 0
-  for cue in schedule(wedding, 0).cues.sorted_by(one => one.at) {
-    if cue.at > until { break }
-    set_lever(tab, cue.is_held != slips.has(cue.at))
-    wait(Duration.from_ms(cue.at - now))
-    now = cue.at
+  for move in lever_moves(schedule(wedding, 0), slips, until) {
+    set_lever(tab, move.is_held)
+    wait(Duration.from_ms(move.at - now))
+    now = move.at
   }
 
   wait(Duration.from_ms(until - now))

@@ -1,37 +1,11 @@
 import ./guests { Household, Mailbox }
 import ./round { Round }
-import ./routes { arrivals_ahead, wants_held }
+import ./routes { arrivals_ahead }
 import ./samples { chute }
 import ./scheduler { Shuffle, schedule, shuffle_count }
+import ./slips { envelope_for, landing, last_landing, played, turns_given }
 import ./tangle { Gate, Spring, Tangle }
 import ./weddings { Wedding }
-
-// Plays to the end with the lever right at every gate, except at the times of these slips.
-fn played(take batch: Batch, slips: [Int]) -> Round {
-  var round = Round(batch)
-  while round.envelopes.filter(one => one.landed_in is none).min_by(one => one.due) is some(next) {
-    level = round.envelopes.filter(one => one.due == next.due)
-    if level.filter_map(one => wants_held(one, round.batch.tangle)).first() is some(is_held) {
-      round.set_lever(is_held != slips.has(next.due))
-    }
-
-    round.advance(next.due)
-  }
-
-  round
-}
-
-fn envelope_for(round: Round, household: Household) -> Envelope {
-  round.envelopes.first_where(one => one.invitation.household == household) else panic("uninvited")
-}
-
-fn turns_given(round: Round) -> List<(Household, Int)> {
-  round.envelopes
-    .filter_map(one => one.turn.map(turn => (one.invitation.household, turn.at)))
-    .sorted_by(given => given.1)
-}
-
-fn last_landing(round: Round) -> Int? { round.envelopes.map(one => one.due).max() }
 
 test "an envelope passes straight through the tray if its loop ends at a fair moment" {
   round = played(schedule(:elopement, 0), [3991])
@@ -125,11 +99,6 @@ test "of two that reach springs in the same millisecond, the one posted first ha
   round.set_lever(true)
   round.advance(3000)
   expect turns_given(round) == [(:abara, 6000), (:bloom, 6500)]
-}
-
-fn landing(round: Round, household: Household) -> (Mailbox?, Int) {
-  envelope = envelope_for(round, household)
-  (envelope.landed_in, envelope.due)
 }
 
 test "a late stray is back 3000 ms after its spring, and goes on at the ordinary speed" {
