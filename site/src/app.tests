@@ -1,5 +1,5 @@
 import test_tabs { BoundingBox, BrowserTab, css, open_blank_tab, open_tab, wait }
-import ./playing { click_in, open_game, tap_in }
+import ./playing { click_in, is_seated, open_game, tap_in }
 
 with test_tabs
 
@@ -70,7 +70,7 @@ test "an ordinary phone shows everything in every phase, and keeps its chutes wi
   }
 
   wait(70s)
-  expect tab.count(css(".seating")) == 1
+  expect is_seated(tab)
   expect_to_fit_phones(tab)
 }
 
@@ -126,7 +126,7 @@ test "a laptop shows the settings too, in every phase" {
   }
 
   wait(70s)
-  expect tab.count(css(".seating")) == 1
+  expect is_seated(tab)
   expect_to_fit_laptops(tab)
 }
 

@@ -1,5 +1,5 @@
 import test_tabs { becomes_true, css, wait }
-import ./playing { follow_hints, in_flight, is_held, open_game, tally }
+import ./playing { follow_hints, in_flight, is_held, is_seated, open_game, tally }
 
 with test_tabs
 
@@ -32,7 +32,7 @@ test "the lever is the player's again at the seating picture of a perfect run th
   tab.click("Watch a perfect run")
   expect becomes_true(70s, () => tally(tab) == ["12", "0", "0"]) and tab.is_visible("Held")
   wait(1s)
-  expect tab.count(css(".seating")) == 1 and tab.is_visible("Released")
+  expect is_seated(tab) and tab.is_visible("Released")
   tab.key_down("space")
   expect tab.is_visible("Held")
   tab.key_up("space")
@@ -83,7 +83,7 @@ test "Enter leaves the seating picture after a batch that was played on the chut
   tab.click(css(".board"))
   expect becomes_true(70s, () => tab.is_visible("Sort again"))
   tab.press("space")
-  expect tab.count(css(".seating")) == 1
+  expect is_seated(tab)
   tab.press("enter")
   expect tab.is_focused("Start sorting") and tally(tab) == ["0", "0", "12"]
 }

@@ -2,7 +2,8 @@
 import test_tabs { BrowserTab, css, wait }
 import ./curve { Point }
 import ./playing {
-  OneShuffle, follow_hints, letter, open_game, place_of, set_lever, start_with_slips, tally,
+  OneShuffle, carry_on, follow_hints, is_seated, letter, nudge_clock, open_game, place_of,
+  set_lever, start_with_slips, tally,
 }
 import ./shuffles { Shuffles }
 import ./weddings { Wedding }
@@ -11,20 +12,17 @@ with test_tabs, Shuffles = OneShuffle { shuffle: 0 }
 
 fn signs(tab: BrowserTab) -> List<Text> { tab.texts(css(".plate text")) }
 
-// Letting go of any key brings the clock up to date, even between two frames.
-fn catch_up(tab: BrowserTab) { tab.press("x") }
-
 test "in a watched perfect run, the signs change in the millisecond that the service opens" {
   set_time_limit(120s)
   tab = open_game()
   expect signs(tab) == ["SECOND CHANCE", "SECOND CHANCE"]
   tab.click("Watch a perfect run")
-  catch_up(tab)
+  nudge_clock(tab)
   wait(33_854ms)
-  catch_up(tab)
+  nudge_clock(tab)
   expect signs(tab) == ["SECOND CHANCE", "SECOND CHANCE"]
   wait(1ms)
-  catch_up(tab)
+  nudge_clock(tab)
   expect signs(tab) == ["EXPRESS", "EXPRESS"]
 
   tab.click("My turn")
@@ -50,7 +48,7 @@ test "an express goes round its loop at an even speed" {
   tab = open_game()
   start_with_slips(tab, [36_346], until: 38_445)
   for tenth in 0..=30 {
-    catch_up(tab)
+    nudge_clock(tab)
     expect (place_of(tab, letter("Finch")) - right_loop.at(F64(tenth) / 30.0)).length() < 0.1
     wait(100ms)
   }
@@ -64,16 +62,15 @@ test "a pause stops an express, and doesn't change its turn" {
   stopped_at = place_of(tab, letter("Finch"))
   wait(10s)
   expect place_of(tab, letter("Finch")) == stopped_at
-  tab.click("Carry on")
-  wait(1800ms)  // This is the countdown.
+  carry_on(tab)
   expect place_of(tab, letter("Finch")) == stopped_at
 
-  catch_up(tab)
+  nudge_clock(tab)
   wait(1944ms)
-  catch_up(tab)
+  nudge_clock(tab)
   expect tab.texts(css(".hint.next")) == ["HOLD"] and tab.count(css(".arrival circle")) == 1
   wait(1ms)
-  catch_up(tab)
+  nudge_clock(tab)
   expect place_of(tab, letter("Finch")) == Point(380, 255)
 }
 
@@ -85,7 +82,7 @@ test "each express that gets home came by second post" {
   )
   tab = open_game()
   start_with_slips(tab, slips, until: 36_346)
-  follow_hints(tab, until: () => tab.count(css(".seating")) == 1)
+  follow_hints(tab, until: () => is_seated(tab))
   expect tab.texts(css(".headline")) == ["12 of 12 households came"]
   expect tab.texts(css(".second-post")) == ["{rescued.size} came by second post"]
   expect tab.texts(css(".place:has(.postmark) .surname")) == rescued

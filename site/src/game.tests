@@ -1,6 +1,6 @@
 import test_tabs { becomes_true, css, wait }
 import ./curve { Point }
-import ./playing { in_flight, letter, open_game, place_of, tally }
+import ./playing { carry_on, in_flight, letter, nudge_clock, open_game, place_of, tally }
 
 with test_tabs
 
@@ -51,8 +51,7 @@ test "a pause neither loses nor gains a millisecond" {
   wait(1s)
   tab.click("Pause")
   wait(5s)
-  tab.click("Carry on")
-  wait(1800ms)  // This is the countdown.
+  carry_on(tab)
   wait(delay)
   tab.key_down("space")
   wait(1s)
@@ -88,7 +87,7 @@ test "a flip 10 ms before an arrival counts, and one 10 ms after it is too late"
   (delay, goes_right) = each((1490ms, true), (1510ms, false))
   tab = open_game()
   tab.click("Start sorting")
-  tab.press("space")  // This starts the clock at once.
+  nudge_clock(tab)
   wait(delay)
   tab.key_down("space")
   wait(1s)

@@ -1,8 +1,8 @@
 import test_tabs { becomes_true, css, wait }
 import ./curve { Point }
 import ./playing {
-  OneShuffle, follow_hints, in_flight, letter, open_game, place_of, set_lever, start_with_slips,
-  tally,
+  OneShuffle, follow_hint, follow_hints, in_flight, is_seated, letter, open_game, place_of,
+  set_lever, start_with_slips, tally,
 }
 import ./shuffles { Shuffles }
 
@@ -67,13 +67,13 @@ test "a stray's gate gets no hint or ring if there isn't time for the flip"
   novaks_gate = css(".arrival[transform='translate({Point(190, 385).svg()})']")
   for _ in 303..323 {
     expect tab.count(novaks_gate) == 0
-    if tab.texts(css(".hint.next")) is [advice] { set_lever(tab, advice == "HOLD") }
+    follow_hint(tab)
     wait(100ms)
   }
 
   expect tab.texts(css(".hint.next")) == ["LET GO"]
   expect place_of(tab, ".arrival:has(.hint.next)") == Point(380, 255)
   expect (place_of(tab, letter("Novak")) - Point(190, 385)).length() < 5.0
-  follow_hints(tab, until: () => tab.count(css(".seating")) == 1)
+  follow_hints(tab, until: () => is_seated(tab))
   expect tab.texts(css(".headline")) == ["15 of 16 households came"]
 }

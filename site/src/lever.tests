@@ -1,5 +1,5 @@
 import test_tabs { BrowserTab, becomes_true, css, wait }
-import ./playing { Hand, is_held, move_lever, open_game, tally }
+import ./playing { Hand, is_held, is_seated, move_lever, open_game, tally }
 
 with test_tabs
 
@@ -99,7 +99,7 @@ test "every kind of hold lasts through every phase, until it's let go or the chu
   wait(30s)
   expect is_held(tab)
   wait(35s)
-  expect tab.count(css(".seating")) == 1
+  expect is_seated(tab)
   is_still_held = hand is not :mouse_on_chutes | :finger_on_chutes
   expect is_held(tab) == is_still_held
   press_with_other_hand(tab, hand, "The Castle")
@@ -118,7 +118,7 @@ test "a hold that begins during a perfect run doesn't spoil it, and takes over a
   move_lever(tab, hand, true)
   expect becomes_true(55s, () => tally(tab) == ["12", "0", "0"]) and not is_held(tab)
   wait(1s)
-  expect tab.count(css(".seating")) == 1
+  expect is_seated(tab)
   expect is_held(tab) == (hand is not :mouse_on_chutes | :finger_on_chutes)
   move_lever(tab, hand, false)
   expect not is_held(tab)

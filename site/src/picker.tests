@@ -1,5 +1,5 @@
 import test_tabs { BrowserTab, becomes_true, css, wait }
-import ./playing { click_in, follow_hints, is_held, open_game, tally }
+import ./playing { click_in, follow_hints, is_held, is_seated, open_game, set_lever, tally }
 
 with test_tabs
 
@@ -33,7 +33,7 @@ test "a stray press on a wedding leaves the batch running, and the keys working"
   tab = open_game()
   tab.click("Start sorting")
   follow_hints(tab, until: () => tally(tab)[0] == "8")
-  playing.set_lever(tab, false)
+  set_lever(tab, false)
   for title in ["The Elopement", "The Castle"] {
     click_in(tab, tab.bounding_box(title))
     expect tally(tab) == ["8", "0", "4"] and tab.is_disabled(title)
@@ -68,9 +68,9 @@ test "the weddings stay disabled after the last landing, until the seating pictu
   tab.click("Start sorting")
   expect becomes_true(70s, () => tally(tab)[2] == "0")
   wait(800ms)
-  expect tab.count(css(".seating")) == 0 and disabled_count(tab) == 5
+  expect not is_seated(tab) and disabled_count(tab) == 5
   wait(200ms)
-  expect tab.count(css(".seating")) == 1 and disabled_count(tab) == 0
+  expect is_seated(tab) and disabled_count(tab) == 0
 }
 
 test "a wedding can be chosen in the middle of a perfect run" {
@@ -87,7 +87,7 @@ test "the best result is kept through a worse one and a reload" {
   tab = open_game()
   tab.click("Start sorting")
   follow_hints(tab, until: () => tab.is_visible("Next wedding"))
-  playing.set_lever(tab, false)
+  set_lever(tab, false)
   tab.click("Sort again")
   tab.click("Start sorting")
   expect becomes_true(70s, () => tab.is_visible("Sort again"))
@@ -101,7 +101,7 @@ test "the last wedding keeps a result of its own, and offers no next one" {
   tab = open_game()
   tab.click("The Royal Wedding")
   tab.click("Start sorting")
-  follow_hints(tab, until: () => tab.count(css(".seating")) == 1)
+  follow_hints(tab, until: () => is_seated(tab))
   expect tab.texts(css(".best")) == ["24/24"]
     and tab.texts(css(".perfect .name")) == ["The Royal Wedding"]
   expect tab.texts(css(".buttons button")) == ["Sort again", "Watch a perfect run"]

@@ -26,6 +26,9 @@ pub OneShuffle is Shuffles {
 
 pub fn is_held(tab: BrowserTab) -> Bool { tab.attribute("Lever", "aria-pressed") == "true" }
 
+// Whether the seating picture is showing.
+pub fn is_seated(tab: BrowserTab) -> Bool { tab.count(css(".seating")) == 1 }
+
 // The numbers that are delivered, astray and still to go.
 pub fn tally(tab: BrowserTab) -> List<Text> { tab.texts(css(".tally dd")) }
 
@@ -93,12 +96,22 @@ pub fn move_lever(tab: BrowserTab, hand: Hand, is_held: Bool) {
   }
 }
 
+// The game's clock starts, and moves on, only at a frame or an input. Letting go of any key brings
+// it up to date, and this one does nothing else.
+pub fn nudge_clock(tab: BrowserTab) { tab.press("x") }
+
+// Ends a pause, and waits out the countdown.
+pub fn carry_on(tab: BrowserTab) {
+  tab.click("Carry on")
+  wait(1800ms)
+}
+
 // Starts the wedding's shuffle 0, and plays it up to `until` with the lever right at each gate,
 // except at these slips.
 pub fn start_with_slips(tab: BrowserTab, slips: [Int], until: Int, wedding: Wedding = :elopement) {
   tab.click(wedding.title)
   tab.click("Start sorting")
-  tab.press("space")  // This starts the clock at once.
+  nudge_clock(tab)
   var now = 0
   for move in lever_moves(schedule(wedding, 0), slips, until) {
     set_lever(tab, move.is_held)
@@ -109,10 +122,15 @@ pub fn start_with_slips(tab: BrowserTab, slips: [Int], until: Int, wedding: Wedd
   wait(Duration.from_ms(until - now))
 }
 
+// Puts the lever where the next hint says, if there is one.
+pub fn follow_hint(tab: BrowserTab) {
+  if tab.texts(css(".hint.next")) is [advice] { set_lever(tab, advice == "HOLD") }
+}
+
 // Plays as someone who glances at the hints five times a second.
 pub fn follow_hints(tab: BrowserTab, until: fn() -> Bool) {
   while not until() {
-    if tab.texts(css(".hint.next")) is [advice] { set_lever(tab, advice == "HOLD") }
+    follow_hint(tab)
     wait(200ms)
   }
 }

@@ -1,6 +1,9 @@
 import test_tabs { BrowserTab, becomes_true, css, wait }
 import ./curve { Point }
-import ./playing { OneShuffle, follow_hints, letter, open_game, place_of, start_with_slips, tally }
+import ./playing {
+  OneShuffle, carry_on, follow_hint, follow_hints, letter, open_game, place_of, start_with_slips,
+  tally,
+}
 import ./shuffles { Shuffles }
 import ./weddings { Wedding }
 
@@ -30,12 +33,11 @@ test "an envelope lies still in its tray, and a pause stops its wait" {
   tab.press("escape")
   wait(10s)
   expect in_trays(tab) == ["Doyle"] and tally(tab) == ["1", "0", "11"]
-  tab.click("Carry on")
-  wait(1800ms)  // This is the countdown.
+  carry_on(tab)
   expect in_trays(tab) == ["Doyle"] and tally(tab) == ["1", "0", "11"]
 
   for tenth in 138..=218 {
-    if tab.texts(css(".hint.next")) is [advice] { playing.set_lever(tab, advice == "HOLD") }
+    follow_hint(tab)
     wait(100ms)
     expect (place_of(tab, letter("Doyle")) == lying_at) == (tenth < 177)
     if tenth == 217 { expect tab.texts(css(".hint.next")) == ["LET GO"] }

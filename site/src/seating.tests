@@ -1,14 +1,12 @@
 import test_tabs { BrowserTab, css, wait }
 import ./guests { Household, Mailbox }
 import ./playing {
-  OneShuffle, follow_hints, in_flight, letter, open_game, place_of, set_lever, start_with_slips,
-  tally,
+  OneShuffle, follow_hints, in_flight, is_seated, letter, open_game, place_of, set_lever,
+  start_with_slips, tally,
 }
 import ./shuffles { Shuffles }
 
 with test_tabs
-
-fn is_seated(tab: BrowserTab) -> Bool { tab.count(css(".seating")) == 1 }
 
 test "after a perfect run, each household sits at its own house's table" {
   set_time_limit(120s)
