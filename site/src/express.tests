@@ -74,20 +74,6 @@ test "a pause stops an express, and doesn't change its turn" {
   expect place_of(tab, letter("Finch")) == Point(380, 255)
 }
 
-test "each express that gets home came by second post" {
-  set_time_limit(120s)
-  (slips, rescued) = each(
-    (List.filled(1, 36_346), List<Text>.filled(1, "Finch")),
-    ([34_146, 36_346], ["Bloom", "Finch"]),
-  )
-  tab = open_game()
-  start_with_slips(tab, slips, until: 36_346)
-  follow_hints(tab, until: () => is_seated(tab))
-  expect tab.texts(css(".headline")) == ["12 of 12 households came"]
-  expect tab.texts(css(".second-post")) == ["{rescued.size} came by second post"]
-  expect tab.texts(css(".place:has(.postmark) .surname")) == rescued
-}
-
 // With the lever held from then on, Finch's is right at the first gate and wrong at the second.
 test "the goat gets an express that slips again, and there's no word of a second post" {
   set_time_limit(120s)

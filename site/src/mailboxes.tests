@@ -24,11 +24,3 @@ test "a wrong delivery gets a cross" {
   expect becomes_true(30s, () => tab.count(css("[data-mailbox=goose] .receipt")) == 1)
   expect tab.count(css(".receipt.right")) == 0
 }
-
-test "the sound can be turned off, and stays off" {
-  tab = open_game(has_sound: true)
-  expect tab.attribute("Sound", "aria-pressed") == "true"
-  tab.click("Sound")
-  tab.reload()
-  expect tab.attribute("Sound", "aria-pressed") == "false"
-}

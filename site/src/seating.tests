@@ -77,6 +77,10 @@ test "each rescued invitation's place card has the postmark, and the picture cou
   (slips, rescued) = each(
     (List.filled(1, 3991), List<Text>.filled(1, "Joyce")),
     ([11_051, 20_591], ["Abara", "Iqbal"]),
+
+    // These go by express.
+    ([36_346], ["Finch"]),
+    ([34_146, 36_346], ["Bloom", "Finch"]),
   )
   tab = open_game()
   start_with_slips(tab, slips, until: slips[slips.size - 1])
