@@ -5,7 +5,7 @@ import ./envelope { Invitation }
 import ./guests { Household }
 import ./samples { small_batch, small_cues, small_post, small_tangle }
 import ./scheduler { Shuffle, schedule, shuffle_count }
-import ./slips { envelope_for, landing, next_due, played }
+import ./slips { envelope_for, landing, next_due, played, turns_given }
 import ./weddings { Wedding }
 
 fn needs(round: Round) -> List<(Household, Bool)> {
@@ -140,6 +140,25 @@ test "a stray's hint doesn't turn up when the envelope that it gave way to has p
   expect hinted_until(edit round, 50_160, :joyce) == []
   expect needs(round).first() == (Household.rossi, true)
   expect hinted_until(edit round, 50_230, :joyce) == []
+}
+
+test "a stray gives way to a gate even if the envelope that was on course goes wrong there" {
+  var round = played(schedule(:garden, 0), [48_261, 50_161], until: 50_161)
+  expect not is_bound_for_home(envelope_for(round, :rossi), round.batch.tangle)
+  expect envelope_for(round, :joyce).due == 50_230
+  expect hinted_until(edit round, 50_230, :joyce) == []
+}
+
+test "a stray doesn't give way to a gate that the other envelope will no longer reach" {
+  var one_slip = played(schedule(:garden, 0), [13_641], until: 13_641)
+  expect hinted_until(edit one_slip, 15_331, :sato) == []
+  expect hints_for(one_slip, :kim).has(Cue { at: 15_332, is_held: true })
+  expect hinted_until(edit one_slip, 15_500, :sato) == []
+
+  var round = played(schedule(:garden, 0), [12_600, 13_641], until: 13_641)
+  expect hinted_until(edit round, 15_500, :sato) == [(15_500, false)]
+  follow_hints_to_end(edit round)
+  expect turns_given(round) == [(:kim, 23_127), (:sato, 24_986)] and round.delivered_count() == 20
 }
 
 test "exactly the flip time is enough for a stray's hint" {

@@ -1,5 +1,9 @@
 import test_tabs { becomes_true, css, wait }
-import ./playing { follow_hints, in_flight, is_held, is_seated, open_game, tally }
+import ./playing {
+  OneShuffle, countdown, follow_hints, in_flight, is_held, is_seated, open_game, start_with_slips,
+  tally,
+}
+import ./shuffles { Shuffles }
 
 with test_tabs
 
@@ -23,6 +27,26 @@ test "the player can cut a perfect run short, and gets the lever back released" 
   expect becomes_true(10s, () => is_held(tab))
   tab.click("My turn")
   expect not is_held(tab) and tab.is_focused("Start sorting")
+}
+
+test "a perfect run can be paused, and is still the page's when it carries on"
+    with Shuffles = OneShuffle { shuffle: 0 } {
+  set_time_limit(120s)
+  tab = open_game()
+  tab.click("Watch a perfect run")
+  wait(10s)
+  tab.press("escape")
+  expect tab.texts(css(".banner")) == ["Paused"]
+  expect tab.texts(css(".buttons button")) == ["Carry on", "My turn"]
+
+  tab.click("Carry on")
+  expect tab.texts(css(".banner")) == ["Ready in 3"]
+  wait(countdown)
+  expect tab.texts(css(".banner")) == ["Watching a perfect run"]
+
+  expect becomes_true(40s, () => is_seated(tab))
+  expect tab.texts(css(".headline")) == ["12 of 12 households came"]
+  expect tab.texts(css(".best")).is_empty() and tab.stored(:local, "results") is none
 }
 
 test "the lever is the player's again at the seating picture of a perfect run that ended held" {
@@ -51,6 +75,18 @@ test "a good result leads on to the next wedding" {
   follow_hints(tab, until: () => tab.is_visible("Next wedding"))
   tab.press("enter")
   expect tab.texts(css(".desk h2")) == ["The Village Hall"] and tally(tab) == ["0", "0", "16"]
+}
+
+test "three quarters of a batch offers the next wedding, and one fewer doesn't"
+    with Shuffles = OneShuffle { shuffle: 0 } {
+  set_time_limit(120s)
+  (slip_count, came, main, other) =
+    each((3, 9, "Next wedding", "Sort again"), (4, 8, "Sort again", "Watch a perfect run"))
+  tab = open_game()
+  start_with_slips(tab, [5902, 12_962, 19_462, 25_402][..slip_count], until: 42_000)
+  expect tab.texts(css(".headline")) == ["{came} of 12 households came"]
+  expect tab.texts(css(".buttons button")) == [main, other]
+  expect tab.texts(css(".best")) == ["{came}/12"]
 }
 
 test "starting over takes a pause first, so that a stray tap can't do it" {

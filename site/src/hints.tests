@@ -77,3 +77,14 @@ test "a stray's gate gets no hint or ring if there isn't time for the flip"
   follow_hints(tab, until: () => is_seated(tab))
   expect tab.texts(css(".headline")) == ["15 of 16 households came"]
 }
+
+test "with hints off, a stray's gate still gets its ring"
+    with Shuffles = OneShuffle { shuffle: 0 } {
+  tab = open_game()
+  tab.click("Hints")
+  start_with_slips(tab, [1500], until: 3000)
+  expect tab.count(css(".arrival circle")) == 1
+  expect place_of(tab, ".arrival:has(circle)") == Point(175, 405)
+  expect tab.count(css(".hint")) == 0
+  expect not tab.has_text(css("main"), "HOLD") and not tab.has_text(css("main"), "LET GO")
+}

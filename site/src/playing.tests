@@ -6,6 +6,8 @@ import ./shuffles { Shuffles }
 import ./slips { lever_moves }
 import ./weddings { Wedding }
 
+pub const countdown = 1800ms
+
 // Sound needs a real browser, which is slower, so most tests turn it off.
 pub fn open_game(has_sound: Bool = false) -> BrowserTab {
   tab = open_tab("/")
@@ -103,7 +105,7 @@ pub fn nudge_clock(tab: BrowserTab) { tab.press("x") }
 // Ends a pause, and waits out the countdown.
 pub fn carry_on(tab: BrowserTab) {
   tab.click("Carry on")
-  wait(1800ms)
+  wait(countdown)
 }
 
 // Starts the wedding's shuffle 0, and plays it up to `until` with the lever right at each gate,

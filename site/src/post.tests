@@ -1,8 +1,8 @@
 import test_tabs { BrowserTab, becomes_true, css, wait }
 import ./curve { Point }
 import ./playing {
-  OneShuffle, carry_on, follow_hint, follow_hints, letter, open_game, place_of, start_with_slips,
-  tally,
+  OneShuffle, carry_on, follow_hint, follow_hints, letter, nudge_clock, open_game, place_of,
+  start_with_slips, tally,
 }
 import ./shuffles { Shuffles }
 import ./weddings { Wedding }
@@ -62,6 +62,25 @@ test "the next to leave is drawn in front, at the place where the loop goes on" 
   tab.click("Start sorting")
   expect becomes_true(25s, () => in_trays(tab) == ["Costa", "Iqbal"])
   expect place_of(tab, letter("Costa")).x == 34.0 and place_of(tab, letter("Iqbal")).x == 88.0
+}
+
+test "a tray counts the others only while it has more than three" {
+  set_time_limit(120s)
+  tab = open_game()
+  tab.click("The Village Hall")
+  tab.click("Start sorting")
+  tab.key_down("space")
+  moments: List<(Duration, List<Text>, Text)> = [
+    (32s, ["Osei", "Gupta", "Endo"], "TRAY"),
+    (1s, ["Osei", "Gupta", "Endo"], "+1"),
+    (1900ms, ["Gupta", "Endo", "Moss"], "TRAY"),
+  ]
+  for (pause, shown, label) in moments {
+    wait(pause)
+    nudge_clock(tab)
+    expect in_trays(tab) == shown and place_of(tab, letter(shown[0])).x == 726.0
+    expect tab.texts(css(".pile .label, .pile .others")) == ["TRAY", label]
+  }
 }
 
 test "on the smallest phone, a tray of 11 shows three clear seals and +8, and covers nothing"

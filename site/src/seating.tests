@@ -61,6 +61,32 @@ test "a slip at the last gate puts a stranger in that household's place" {
   expect tab.count(css(".place[data-for=endo] .seal[data-house=leaf]")) == 1
 }
 
+test "the verdict changes once more go astray than come" with Shuffles = OneShuffle { shuffle: 0 } {
+  set_time_limit(120s)
+  (slip_count, came, line) = each(
+    (6, 6, "Nobody is going to mention the false mustache."),
+    (7, 5, "The couple are meeting a lot of new people."),
+  )
+  slips = [5902, 12_962, 19_462, 25_402, 28_722, 32_042, 33_717]
+  tab = open_game()
+  start_with_slips(tab, slips[..slip_count], until: 42_000)
+  expect tab.texts(css(".headline")) == ["{came} of 12 households came"]
+  expect tab.texts(css(".verdict")) == [line]
+}
+
+test "animals in exactly half the places aren't a farm" with Shuffles = OneShuffle { shuffle: 0 } {
+  set_time_limit(120s)
+  slips = [
+    3991, 7591, 11_051, 14_371, 16_628, 17_551, 20_591, 24_291, 27_611, 30_931, 34_946, 37_146,
+  ]
+  tab = open_game()
+  start_with_slips(tab, slips, until: 45_000)
+  expect tab.texts(css(".place:has(.goose) .surname")) == ["Abara", "Costa", "Doyle"]
+  expect tab.texts(css(".place:has(.goat) .surname")) == ["Endo", "Iqbal", "Joyce"]
+  expect tab.texts(css(".verdict")) == ["Quite a day, until a goat found the cake."]
+  expect not tab.has_text(css(".seating"), "second post")
+}
+
 test "a slip into a loop can be put right" {
   set_time_limit(120s)
   tab = open_game()
