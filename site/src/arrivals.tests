@@ -3,6 +3,7 @@ import ./batch { Batch }
 import ./cues { Cue, cues_ahead, leads_home }
 import ./envelope { Invitation }
 import ./guests { Household }
+import ./routes { is_bound_for_home }
 import ./samples { small_batch, small_cues, small_post, small_tangle }
 import ./scheduler { Shuffle, schedule, shuffle_count }
 import ./slips { envelope_for, landing, next_due, played, turns_given }
@@ -205,7 +206,8 @@ test "in every shuffle, the hints rescue any one envelope from a spring, with ti
   for shuffle in 0..shuffle_count {
     batch = schedule(wedding, shuffle)
     for index, invitation in batch.invitations {
-      second = arrivals_ahead(Envelope(invitation, batch.tangle), batch.tangle)[1].cue
+      second = arrivals_toward(:home, Envelope(invitation, batch.tangle), batch.tangle)[1].cue
+      expect batch.cues.has(second)
 
       // No slip sends just this one astray if another is at a gate in the same millisecond.
       if batch.cues.count(cue => cue == second) > 1 { continue }
@@ -247,7 +249,7 @@ test "after any slips, the hints lose no envelope that's on course" (
   were_on_course = round.envelopes.map(
     envelope => perfect.envelopes.has(envelope)
       or (envelope.has_looped()
-        and routes.mailboxes_below(round.batch.tangle, envelope.chute.to).has(envelope.home()))
+        and routes.houses_below(round.batch.tangle, envelope.chute.to).has(envelope.home()))
   )
   had_looped = round.envelopes.map(envelope => envelope.has_looped())
   follow_hints_to_end(edit round)
@@ -302,7 +304,9 @@ test "after any slips, the hints are every cue of those on course, and each resc
       plan = round.cues()
       needed.retain(cue => cue.at <= round.now)
       var fair = List<(Household, Cue)>()
-      for envelope in round.envelopes.filter(one => leads_home(one, tangle, plan)) {
+      on_course = round.envelopes.filter(one => leads_home(one, tangle, plan))
+      expect on_course == round.envelopes.filter(one => is_bound_for_home(one, tangle))
+      for envelope in on_course {
         ahead = cues_ahead(envelope, tangle, plan)
         needed.extend(ahead)
         fair.append(ahead.map(cue => (envelope.invitation.household, cue)))
@@ -342,8 +346,8 @@ test "in every shuffle, no two strays need opposite things within the flip time"
     batch = schedule(wedding, shuffle)
     rescues = batch.invitations.flat_map(invitation => {
       posted = Envelope(invitation, batch.tangle)
-      is_right = routes.wants_held(posted, batch.tangle) else panic("it has no way home")
-      arrivals_ahead(posted.past_stop(batch.tangle, not is_right), batch.tangle)
+      is_right = arrivals_toward(:home, posted, batch.tangle)[0].cue.is_held
+      arrivals_toward(:spring, posted.past_stop(batch.tangle, not is_right), batch.tangle)
     })
 
     expect rescues.size == batch.invitations.size

@@ -111,5 +111,5 @@ fn Search.would_quicken(self, time: Int) -> Bool {
 
 // What the lever has to do for this invitation to go straight home.
 fn cues_for(invitation: Invitation, tangle: Tangle) -> List<Cue> {
-  routes.arrivals_ahead(Envelope(invitation, tangle), tangle).map(arrival => arrival.cue)
+  routes.arrivals_toward(:home, Envelope(invitation, tangle), tangle).map(arrival => arrival.cue)
 }

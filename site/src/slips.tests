@@ -5,7 +5,8 @@ import ./cues { Cue }
 import ./envelope { Envelope }
 import ./guests { Household, Mailbox }
 import ./round { Round }
-import ./routes { wants_held }
+import ./routes { arrivals_toward, goal_of }
+import ./tangle { Tangle }
 
 // Every batch is over by then.
 const the_end = 120_000
@@ -15,8 +16,8 @@ pub fn lever_moves(take batch: Batch, slips: [Int], until: Int) -> List<Cue> {
   var round = Round(batch), moves = List<Cue>()
   while next_due(round) is some(due) and due <= until {
     arriving = round.envelopes.filter(one => one.due == due)
-    if arriving.filter_map(one => wants_held(one, round.batch.tangle)).first() is some(is_right) {
-      round.set_lever(is_right != slips.has(due))
+    if arriving.filter_map(one => next_need(one, round.batch.tangle)).first() is some(need) {
+      round.set_lever(need.is_held != slips.has(due))
       moves.push(Cue { at: due, is_held: round.is_held })
     }
 
@@ -25,6 +26,10 @@ pub fn lever_moves(take batch: Batch, slips: [Int], until: Int) -> List<Cue> {
 
   if not slips.all(slip => moves.any(move => move.at == slip)) { panic("a slip is at no gate") }
   moves
+}
+
+fn next_need(envelope: Envelope, tangle: Tangle) -> Cue? {
+  arrivals_toward(try goal_of(envelope, tangle), envelope, tangle).first()?.cue
 }
 
 pub fn played(take batch: Batch, slips: [Int], until: Int = the_end) -> Round {

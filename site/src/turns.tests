@@ -1,6 +1,6 @@
 import ./guests { Household, Mailbox }
 import ./round { Round }
-import ./routes { arrivals_ahead }
+import ./routes { arrivals_toward }
 import ./samples { chute }
 import ./scheduler { Shuffle, schedule, shuffle_count }
 import ./slips { envelope_for, landing, last_landing, played, turns_given }
@@ -190,7 +190,7 @@ fn played_by_hand(batch: Batch, flips: [Int]) -> List<(Int?, Mailbox?, Int)> {
       if next.to != tangle.feed.to { continue }
       if first_arrivals.all(arrival => arrival <= now) { dues[index] = now + 3000 }
       at_gate = Envelope(Invitation { ..invitation, posted_at: i32(-tangle.feed.ms) }, tangle)
-      way = arrivals_ahead(at_gate, tangle).map(arrival => arrival.cue)
+      way = arrivals_toward(:home, at_gate, tangle).map(arrival => arrival.cue)
       while not is_fair_by_hand(dues[index], way, arrivals, cues, batch.flip_ms) {
         dues[index] += 1
       }
