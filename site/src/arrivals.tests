@@ -1,6 +1,6 @@
 import random { Rng }
 import ./batch { Batch }
-import ./cues { Cue, cues_ahead, leads_home }
+import ./cues { Cue, find_followed_cues, leads_home }
 import ./envelope { Invitation }
 import ./guests { Household }
 import ./routes { is_bound_for_home }
@@ -307,7 +307,7 @@ test "after any slips, the hints are every cue of those on course, and each resc
       on_course = round.envelopes.filter(one => leads_home(one, tangle, plan))
       expect on_course == round.envelopes.filter(one => is_bound_for_home(one, tangle))
       for envelope in on_course {
-        ahead = cues_ahead(envelope, tangle, plan)
+        ahead = find_followed_cues(envelope, tangle, plan)
         needed.extend(ahead)
         fair.append(ahead.map(cue => (envelope.invitation.household, cue)))
       }

@@ -37,7 +37,7 @@ fn find_lever(envelope: Envelope, tangle: Tangle, cues: [Cue]) -> Bool? {
 }
 
 // The envelope has a cue at each gate that's ahead of it, and they lead it straight to its own
-// mailbox.
+// mailbox. The hints don't look at the cues, and use `is_bound_for_home` in routes.stet instead.
 pub spec fn is_on_course(envelope: Envelope, tangle: Tangle, cues: [Cue]) -> Bool {
   require envelope.is_in(tangle)
   decreases envelope.stops_left(tangle)
@@ -62,8 +62,9 @@ pub fn leads_home(start: Envelope, tangle: Tangle, cues: [Cue]) -> Bool {
   envelope.is_delivered()
 }
 
-// The cues that lead the envelope from gate to gate, for as long as there's one at each.
-pub spec fn way_home(envelope: Envelope, tangle: Tangle, cues: [Cue]) -> [Cue] {
+// Those of the cues that the envelope follows from gate to gate, for as long as there's one at
+// each.
+pub spec fn followed_cues(envelope: Envelope, tangle: Tangle, cues: [Cue]) -> [Cue] {
   require envelope.is_in(tangle)
   claim every cue in result {
     cues.has(cue)
@@ -74,17 +75,18 @@ pub spec fn way_home(envelope: Envelope, tangle: Tangle, cues: [Cue]) -> [Cue] {
 
   if tangle.stops[envelope.chute.to] is not :gate(_) { return [] }
   is_held = cued_lever(envelope, tangle, cues) else return []
-  [Cue { at: envelope.due, is_held }] + way_home(envelope.past_stop(tangle, is_held), tangle, cues)
+  [Cue { at: envelope.due, is_held }]
+    + followed_cues(envelope.past_stop(tangle, is_held), tangle, cues)
 }
 
-pub fn cues_ahead(start: Envelope, tangle: Tangle, cues: [Cue]) -> List<Cue> {
+pub fn find_followed_cues(start: Envelope, tangle: Tangle, cues: [Cue]) -> List<Cue> {
   proved require start.is_in(tangle)
-  claim result == way_home(start, tangle, cues)
+  claim result == followed_cues(start, tangle, cues)
   claim terminates
 
   var envelope = start, ahead = List<Cue>()
   while tangle.stops[envelope.chute.to] is :gate(_) {
-    invariant ahead + way_home(envelope, tangle, cues) == way_home(start, tangle, cues)
+    invariant ahead + followed_cues(envelope, tangle, cues) == followed_cues(start, tangle, cues)
     decreases envelope.stops_left(tangle)
 
     is_held = find_lever(envelope, tangle, cues) else break
@@ -108,7 +110,7 @@ pub proof fn goes_the_same_way(
   require ahead.is_in(tangle) and behind.is_in(tangle) and is_on_course(ahead, tangle, cues)
   require behind.invitation == ahead.invitation and behind.landed_in == ahead.landed_in
   require behind.chute.to == ahead.chute.to and behind.due == ahead.due + delay
-  require every cue in way_home(ahead, tangle, cues) {
+  require every cue in followed_cues(ahead, tangle, cues) {
     any other in later_cues { other.at == cue.at + delay and other.is_held == cue.is_held }
   }
 

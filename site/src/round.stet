@@ -4,7 +4,7 @@ import ./cues { Cue, is_on_course, meets_cues }
 import ./envelope { Envelope, after_falling }
 import ./guests { Mailbox }
 import ./traffic { after_running, all_stay_on_course, run }
-import ./turns { plan_of, planned_cues, turn_leads_home }
+import ./turns { find_plan, plan_of, turn_leads_home }
 
 pub type Round {
   pub readonly batch: Batch,
@@ -50,7 +50,7 @@ pub spec fn Round.plan(self) -> [Cue] { plan_of(@envelopes, @batch) }
 pub fn Round.cues(self) -> List<Cue> {
   claim result == @plan()
 
-  planned_cues(@envelopes, @batch)
+  find_plan(@envelopes, @batch)
 }
 
 // A flip doesn't turn back an envelope that has already reached its gate.

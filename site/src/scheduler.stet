@@ -71,12 +71,12 @@ fn Search.place_all(edit self, take waiting: List<Household>, edit rng: Rng) -> 
 
 // Posts the household's invitation at the best time that's free, or returns false if none is.
 fn Search.place(edit self, household: Household) -> Bool {
-  route = cues_for(Invitation { household, posted_at: 0 }, @wedding.layout().tangle)
+  needed = cues_if_posted_at_zero(household, @wedding.layout().tangle)
   for time in @times_to_try() {
-    if not route.all(cue => @has_room_for(cue.delayed(time))) { continue }
+    if not needed.all(cue => @has_room_for(cue.delayed(time))) { continue }
 
     @invitations.push(Invitation { household, posted_at: i32(time) })
-    @cues.append(route.map(cue => cue.delayed(time)))
+    @cues.append(needed.map(cue => cue.delayed(time)))
     @placings += 1
     return true
   }
@@ -109,7 +109,8 @@ fn Search.would_quicken(self, time: Int) -> Bool {
   is_quicker_bar(@invitations, index - gaps_in_bar, time)
 }
 
-// What the lever has to do for this invitation to go straight home.
-fn cues_for(invitation: Invitation, tangle: Tangle) -> List<Cue> {
-  routes.arrivals_toward(:home, Envelope(invitation, tangle), tangle).map(arrival => arrival.cue)
+// What the lever has to do for this household's invitation to go straight home.
+fn cues_if_posted_at_zero(household: Household, tangle: Tangle) -> List<Cue> {
+  posted = Envelope(Invitation { household, posted_at: 0 }, tangle)
+  routes.arrivals_toward(:home, posted, tangle).map(arrival => arrival.cue)
 }

@@ -1,6 +1,6 @@
 // When an envelope that a spring has thrown up may come back to the first gate.
 import ./batch { Batch, leaves_time_to_flip }
-import ./cues { Cue, cues_ahead, goes_the_same_way, is_on_course, way_home }
+import ./cues { Cue, find_followed_cues, followed_cues, goes_the_same_way, is_on_course }
 import ./envelope { Envelope, Invitation, Wait }
 
 // As in batch.stet, the spec functions have their own sums, so that a slip in the search can't
@@ -10,21 +10,23 @@ pub spec fn are_in(envelopes: [Envelope], batch: Batch) -> Bool {
   every envelope in envelopes { envelope.is_in(batch.tangle) }
 }
 
-// The invitation's cues on the perfect run, each timed from its arrival at the first gate.
-spec fn route_of(invitation: Invitation, batch: Batch) -> [Cue] {
+// A step is one of the invitation's cues on the perfect run, timed from its arrival at the first
+// gate.
+spec fn steps_from_first_gate(invitation: Invitation, batch: Batch) -> [Cue] {
   opaque
 
   claim every step in result { 0 <= step.at <= 1 << 32 }
 
   posted = Envelope(invitation, batch.tangle)
-  way_home(posted, batch.tangle, batch.cues).map(cue => Cue { ..cue, at: cue.at - posted.due })
+  followed_cues(posted, batch.tangle, batch.cues).map(cue => Cue { ..cue, at: cue.at - posted.due })
 }
 
 spec fn cues_of_turn(envelope: Envelope, batch: Batch) -> [Cue] {
   require envelope.is_in(batch.tangle)
 
   turn = envelope.turn else return []
-  route_of(envelope.invitation, batch).map(step => Cue { ..step, at: turn.at + step.at })
+  steps_from_first_gate(envelope.invitation, batch)
+    .map(step => Cue { ..step, at: turn.at + step.at })
 }
 
 // All the cues of the perfect run, and those of every turn that has been given.
@@ -60,11 +62,12 @@ pub spec fn is_fair(
 ) -> Bool {
   require are_in(envelopes, batch)
 
-  has_room_at_first_gate(time, envelopes, batch) and every step in route_of(invitation, batch) {
-    every cue in plan_of(envelopes, batch) {
-      cue.is_held == step.is_held or (time + step.at - cue.at).abs() >= batch.flip_ms
+  has_room_at_first_gate(time, envelopes, batch)
+    and every step in steps_from_first_gate(invitation, batch) {
+      every cue in plan_of(envelopes, batch) {
+        cue.is_held == step.is_held or (time + step.at - cue.at).abs() >= batch.flip_ms
+      }
     }
-  }
 }
 
 // Tries a millisecond at a time, starting with a wait of `least`.
@@ -136,7 +139,8 @@ fn busy_times(invitation: Invitation, envelopes: [Envelope], batch: Batch) -> Li
   }
 
   arrivals = first_gate_times(envelopes, batch)
-  clashes = clashing_times(route(invitation, batch), planned_cues(envelopes, batch))
+  clashes =
+    clashing_times(find_steps_from_first_gate(invitation, batch), find_plan(envelopes, batch))
   arrivals + clashes
 }
 
@@ -170,24 +174,26 @@ fn clashing_times(steps: [Cue], cues: [Cue]) -> List<Int> {
   )
 }
 
-pub fn planned_cues(envelopes: [Envelope], batch: Batch) -> List<Cue> {
+pub fn find_plan(envelopes: [Envelope], batch: Batch) -> List<Cue> {
   proved require are_in(envelopes, batch)
   claim result == plan_of(envelopes, batch)
 
   var cues = copy batch.cues
   for envelope in envelopes {
     turn = envelope.turn else continue
-    cues.append(route(envelope.invitation, batch).map(step => step.delayed(turn.at)))
+    cues.append(
+      find_steps_from_first_gate(envelope.invitation, batch).map(step => step.delayed(turn.at))
+    )
   }
 
   cues
 }
 
-fn route(invitation: Invitation, batch: Batch) -> List<Cue> {
-  claim result == route_of(invitation, batch)
+fn find_steps_from_first_gate(invitation: Invitation, batch: Batch) -> List<Cue> {
+  claim result == steps_from_first_gate(invitation, batch)
 
   posted = Envelope(invitation, batch.tangle)
-  cues_ahead(posted, batch.tangle, batch.cues).map(cue => cue.delayed(-posted.due))
+  find_followed_cues(posted, batch.tangle, batch.cues).map(cue => cue.delayed(-posted.due))
 }
 
 // Passing a stop takes no cue out of the plan, and a fair turn leaves time for every flip.
