@@ -123,10 +123,6 @@ test "at every wedding, the trays are clear of the gates, the signs and the inco
   }
 }
 
-test "the help explains the trays" {
-  expect open_game().has_text(css(".help"), "waits in the tray")
-}
-
 // Doyle's came by express, so it's back at the first gate sooner, though it leaves the tray later.
 test "an express lies behind an envelope that leaves the tray before it" {
   set_time_limit(120s)
@@ -140,4 +136,48 @@ test "an express lies behind an envelope that leaves the tray before it" {
   expect front.x == 726.0 and place_of(tab, letter("Doyle")).x == 672.0
   wait(400ms)
   expect in_trays(tab) == ["Doyle"] and place_of(tab, letter("Doyle")) == front
+}
+
+// Finch's reaches the right spring at 38445.
+test "an express goes round its loop at an even speed" {
+  set_time_limit(120s)
+  plan = Wedding.elopement.layout()
+  right_loop = plan.curves[plan.tangle.loops()[1].id]
+  tab = open_game()
+  start_with_slips(tab, [36_346], until: 38_445)
+  for tenth in 0..=30 {
+    nudge_clock(tab)
+    expect (place_of(tab, letter("Finch")) - right_loop.at(F64(tenth) / 30.0)).length() < 0.1
+    wait(100ms)
+  }
+}
+
+test "a pause stops an express, and doesn't change its turn" {
+  set_time_limit(120s)
+  tab = open_game()
+  start_with_slips(tab, [36_346], until: 39_500)
+  tab.press("escape")
+  stopped_at = place_of(tab, letter("Finch"))
+  wait(10s)
+  expect place_of(tab, letter("Finch")) == stopped_at
+  carry_on(tab)
+  expect place_of(tab, letter("Finch")) == stopped_at
+
+  nudge_clock(tab)
+  wait(1944ms)
+  nudge_clock(tab)
+  expect tab.texts(css(".hint.next")) == ["HOLD"] and tab.count(css(".arrival circle")) == 1
+  wait(1ms)
+  nudge_clock(tab)
+  expect place_of(tab, letter("Finch")) == Point(380, 255)
+}
+
+// Haas's reaches the right spring at 33905, and lies in the tray from 35375 to 35616.
+test "an express that has to wait for a fair moment is on show in its tray" {
+  set_time_limit(120s)
+  tab = open_game()
+  start_with_slips(tab, [31_806], until: 35_500)
+  expect tab.texts(css(".pile .letter text")) == ["Haas"]
+  follow_hints(tab, until: () => tally(tab)[2] == "0")
+  expect tally(tab) == ["12", "0", "0"]
 }

@@ -120,6 +120,19 @@ test "each rescued invitation's place card has the postmark, and the picture cou
   expect tab.name_of(css(".place[data-for=doyle]")) == "The Doyle household came."
 }
 
+// With the lever held from then on, Finch's is right at the first gate and wrong at the second.
+test "the goat gets an express that slips again, and there's no word of a second post"
+    with Shuffles = OneShuffle { shuffle: 0 } {
+  set_time_limit(120s)
+  tab = open_game()
+  start_with_slips(tab, [36_346], until: 39_500)
+  set_lever(tab, true)
+  wait(10s)
+  expect tab.texts(css(".headline")) == ["11 of 12 households came"]
+  expect tab.count(css(".place[data-for=finch] .goat")) == 1
+  expect tab.count(css(".postmark")) == 0 and not tab.has_text(css(".seating"), "second post")
+}
+
 test "whatever a place's tooltip says is also drawn there, and not just as a color" {
   set_time_limit(120s)
   tab = open_game()
