@@ -1,6 +1,6 @@
 // A batch of invitations that's fair to play. The scheduler proposes one, and this file decides.
 import ./cues { Cue, is_on_course, leads_home }
-import ./envelope { Envelope, Invitation, Opening }
+import ./envelope { Envelope, Invitation }
 import ./tangle { Tangle }
 
 pub const fewest_in_flight = 3
@@ -83,14 +83,6 @@ pub spec fn is_busy(invitations: [Invitation], tangle: Tangle) -> Bool {
     invitations[index].posted_at
       <= (if index < 3 { 0 } else { invitations[index - 3].earliest_landing(tangle) })
   }
-}
-
-// The express service opens as the last invitation first reaches the first gate.
-pub fn Batch.express_from(self) -> Opening {
-  claim every invitation in @invitations { invitation.posted_at + @tangle.feed.ms <= result }
-  claim any invitation in @invitations { invitation.posted_at + @tangle.feed.ms == result }
-
-  Opening(@invitations[@invitations.size - 1].posted_at + @tangle.feed.ms)
 }
 
 pub fn ends_bar(index: Size, count: Size) -> Bool { (count - 1 - index) % gaps_in_bar == 0 }

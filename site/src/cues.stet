@@ -1,5 +1,5 @@
 // A cue says where the lever has to be at one instant. A batch's cues make up its perfect run.
-import ./envelope { Envelope, Opening, Wait, after_falling }
+import ./envelope { Envelope }
 import ./tangle { Tangle }
 
 pub data Cue { at: Int, is_held: Bool }
@@ -137,31 +137,5 @@ pub proof fn goes_the_same_way(
 pub spec fn meets_cues(cues: [Cue], is_held: Bool, from: Int, until: Int) -> Bool {
   every cue in cues {
     if from < cue.at <= until { cue.is_held == is_held }
-  }
-}
-
-pub proof fn stays_on_course(
-  envelope: Envelope,
-  tangle: Tangle,
-  cues: [Cue],
-  is_held: Bool,
-  wait: Wait,
-  express_from: Opening,
-  from: Int,
-  until: Int,
-) {
-  require envelope.is_in(tangle) and is_on_course(envelope, tangle, cues)
-  require envelope.landed_in is not none or envelope.due > from
-  require meets_cues(cues, is_held, from, until)
-  claim is_on_course(
-    after_falling(envelope, tangle, is_held, wait, express_from, until),
-    tangle,
-    cues,
-  )
-  decreases envelope.stops_left(tangle)
-
-  if envelope.landed_in is none and envelope.due <= until {
-    spec next = envelope.past_stop(tangle, is_held)
-    stays_on_course(next, tangle, cues, is_held, wait, express_from, from, until)
   }
 }

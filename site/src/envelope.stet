@@ -1,14 +1,11 @@
 // How one envelope moves through the tangle.
 import ./guests { Household, Mailbox }
-import ./tangle { Chute, Gate, Spring, Tangle, express_ms, longest_chute }
+import ./tangle { Chute, Spring, Tangle, longest_chute }
 
 pub data Invitation { household: Household, posted_at: i32 }
 
 // The time that an envelope spends in a tray. The type only keeps sums of times from overflowing.
 pub type Wait = u32
-
-// When the express service opens. This type, too, only keeps times within bounds.
-pub type Opening = u32
 
 // A looped envelope is back at the first gate at this time, having waited this long on the way.
 pub data Turn { at: Int, wait: Wait }
@@ -78,107 +75,51 @@ pub spec fn Envelope.stops_left(self, tangle: Tangle) -> Int {
   tangle.stops.size - @chute.to + (if @has_looped() { 0 } else { tangle.stops.size })
 }
 
-// The loop as the envelope would take it, if this spring threw it up. An express follows the same
-// line in less time.
-pub fn Envelope.way_up(self, spring: Spring, express_from: Opening?) -> Chute {
-  claim if express_from is some(opens) and opens <= @due {
-    result.ms == 3000 and result.id == spring.up.id and result.to == spring.up.to
-  } else {
-    result == spring.up
-  }
+// The spring at the end of the envelope's chute, unless it has had its second chance.
+pub fn Envelope.spring_to_throw_it(self, tangle: Tangle) -> Spring? {
+  proved require @is_in(tangle)
 
-  is_express = express_from is some(opens) and @due >= opens
-  if is_express { Chute { ..spring.up, ms: express_ms } } else { spring.up }
+  if tangle.stops[@chute.to] is :spring(spring) and not @has_looped() { spring } else { none }
+}
+
+// The envelope just after a spring throws it up this loop, where it's to spend `wait` in the tray.
+pub fn Envelope.thrown_up(self, tangle: Tangle, way_up: Chute, wait: Wait) -> Envelope {
+  proved require @is_in(tangle) and @turn is none and @landed_in is none
+  proved require way_up.to == tangle.feed.to
+  claim result.is_in(tangle) and result.invitation == @invitation
+  claim result.chute == way_up and result.landed_in is none
+
+  // It spends exactly the loop's time in the loop, and stops only for that one wait.
+  claim result.due - @due == way_up.ms + wait and result.turn == Turn { at: result.due, wait }
+
+  turn = Turn { at: @due + way_up.ms + wait, wait }
+  Envelope { ..self, chute: way_up, due: turn.at, turn }
 }
 
 // The envelope just after it reaches the end of its chute, with the lever as it is at that instant.
-// If a spring throws it up, it's to spend `wait` in the tray, and goes by express if that's open.
-pub fn Envelope.past_stop(
-  self,
-  tangle: Tangle,
-  is_held: Bool,
-  wait: Wait = 0,
-  express_from: Opening? = none,
-) -> Envelope {
+// This isn't for a spring that would throw it up, since its turn depends on the other envelopes.
+pub fn Envelope.past_stop(self, tangle: Tangle, is_held: Bool) -> Envelope {
   proved require @is_in(tangle) and @landed_in is none
-  claim result.is_in(tangle) and result.invitation == @invitation
+  proved require @turn is not none or tangle.stops[@chute.to] is not :spring(_)
+  claim result.is_in(tangle) and result.invitation == @invitation and result.turn == @turn
   claim 0 <= result.stops_left(tangle) < @stops_left(tangle)
 
-  // It spends exactly a chute's time in that chute, and none at a stop, apart from that one wait.
-  spec is_thrown = @turn is none and tangle.stops[@chute.to] is :spring(_)
-  claim result.due - @due
-    == (if result.landed_in is none { result.chute.ms } else { 0 })
-      + (if is_thrown { wait } else { 0 })
-
-  // Only a spring uses up the second chance. Nothing gives it back, or changes the turn.
-  claim result.turn == (if is_thrown { some(Turn { at: result.due, wait }) } else { @turn })
+  // It spends exactly a chute's time in that chute, and none at a stop.
+  claim result.due - @due == (if result.landed_in is none { result.chute.ms } else { 0 })
   claim match tangle.stops[@chute.to] {
     :gate(gate) => result.landed_in is none
       and result.chute == (if gate.side(is_held) == :left { gate.left } else { gate.right })
-    :spring(spring) => result.landed_in is none
-      and result.chute == (if is_thrown { @way_up(spring, express_from) } else { spring.down })
+    :spring(spring) => result.landed_in is none and result.chute == spring.down
     :mailbox(mailbox) => result.landed_in == mailbox and result.chute == @chute
   }
 
   match tangle.stops[@chute.to] {
     :gate(gate) => @entering(gate.open_chute(is_held))
-    :spring(spring) if @has_looped() => @entering(spring.down)
-    :spring(spring) => {
-      chute = @way_up(spring, express_from)
-      turn = Turn { at: @due + chute.ms + wait, wait }
-      Envelope { ..self, chute, due: turn.at, turn }
-    }
+    :spring(spring) => @entering(spring.down)
     :mailbox(mailbox) => Envelope { ..self, landed_in: mailbox }
   }
 }
 
 fn Envelope.entering(self, chute: Chute) -> Envelope {
   Envelope { ..self, chute, due: @due + chute.ms }
-}
-
-// The envelope at the time `until`, if the lever stays as it is. It passes each stop when it's due,
-// and none before.
-pub spec fn after_falling(
-  envelope: Envelope,
-  tangle: Tangle,
-  is_held: Bool,
-  wait: Wait,
-  express_from: Opening,
-  until: Int,
-) -> Envelope {
-  require envelope.is_in(tangle)
-  claim result.is_in(tangle) and result.invitation == envelope.invitation
-  claim if envelope.landed_in is none { (result.landed_in is none) == (result.due > until) }
-  claim if envelope.landed_in is not none { result == envelope }
-  claim if envelope.turn is not none { result.turn == envelope.turn }
-  decreases envelope.stops_left(tangle)
-
-  if envelope.landed_in is not none or envelope.due > until { return envelope }
-  next = envelope.past_stop(tangle, is_held, wait: wait, express_from: express_from)
-  after_falling(next, tangle, is_held, wait, express_from, until)
-}
-
-// No envelope is misdirected by where the lever was a millisecond before it arrived, or by where it
-// is a millisecond after.
-pub proof fn only_the_instant_of_arrival_counts(
-  envelope: Envelope,
-  tangle: Tangle,
-  gate: Gate,
-  held_before: Bool,
-  held_on_arrival: Bool,
-  held_after: Bool,
-  wait: Wait,
-  express_from: Opening,
-  later: Int,
-) {
-  require envelope.is_in(tangle) and envelope.landed_in is none
-  require tangle.stops[envelope.chute.to] == :gate(gate)
-
-  spec taken = if held_on_arrival != gate.is_reversed { gate.right } else { gate.left }
-  spec nearing = after_falling(envelope, tangle, held_before, wait, express_from, envelope.due - 1)
-  spec arrived = after_falling(nearing, tangle, held_on_arrival, wait, express_from, envelope.due)
-  spec beyond = after_falling(arrived, tangle, held_after, wait, express_from, later)
-  claim nearing == envelope
-  claim arrived.chute == taken and arrived.due == envelope.due + taken.ms
-  claim if later < envelope.due + taken.ms { beyond == arrived }
 }

@@ -6,7 +6,10 @@ const posted = Envelope(Invitation { household: :endo, posted_at: 0 }, sample)
 fn Envelope.fallen(self, is_held: Bool, until: Int, wait: Wait = 0) -> Envelope {
   var envelope = self
   while envelope.landed_in is none and envelope.due <= until {
-    envelope = envelope.past_stop(sample, is_held, wait: wait)
+    envelope = match envelope.spring_to_throw_it(sample) {
+      some(spring) => envelope.thrown_up(sample, spring.up, wait)
+      none => envelope.past_stop(sample, is_held)
+    }
   }
 
   envelope

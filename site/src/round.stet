@@ -1,7 +1,9 @@
 // One batch being sorted: the clock, the lever and every envelope.
 import ./batch { Batch, fewest_in_flight, leaves_time_to_flip }
 import ./cues { Cue, is_on_course, meets_cues }
-import ./envelope { Envelope, after_falling }
+import ./envelope { Envelope }
+import ./express
+import ./falling { after_falling }
 import ./guests { Mailbox }
 import ./traffic { after_running, all_stay_on_course, run }
 import ./turns { find_plan, plan_of, turn_leads_home }
@@ -66,14 +68,8 @@ pub fn Round.advance(edit self, until: Int) {
   claim @now == until and @is_held == old @is_held and identical(@batch, old @batch)
   claim @envelopes == after_running(old @envelopes, @batch, @is_held, until)
   claim every index in 0..@envelopes.size {
-    @envelopes[index] == after_falling(
-      (old @envelopes)[index],
-      @batch.tangle,
-      @is_held,
-      @envelopes[index].wait(),
-      @batch.express_from(),
-      until,
-    )
+    @envelopes[index]
+      == after_falling((old @envelopes)[index], @batch, @is_held, @envelopes[index].wait(), until)
   }
 
   claim terminates
@@ -135,7 +131,7 @@ pub fn Round.is_express_open(self) -> Bool {
     invitation.posted_at + @batch.tangle.feed.ms <= @now
   }
 
-  @now >= @batch.express_from()
+  @now >= express.opens_at(@batch)
 }
 
 pub fn Round.is_over(self) -> Bool {

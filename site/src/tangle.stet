@@ -6,9 +6,6 @@ import ./guests { Mailbox }
 pub const longest_chute = 30_000
 const most_stops = 100
 
-// An express goes round any loop in this time.
-pub const express_ms = 3000
-
 pub type Side = left | right
 
 // A chute leads to the stop whose index is `to`. Its id only tells the drawing which one it is.

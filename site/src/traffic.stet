@@ -1,8 +1,10 @@
 // How all the envelopes move together. A turn depends on those before it, so they pass their stops
 // in the order of time.
 import ./batch { Batch, leaves_time_to_flip }
-import ./cues { Cue, goes_the_same_way, is_on_course, meets_cues, stays_on_course }
-import ./envelope { Envelope, Wait, after_falling }
+import ./cues { Cue, goes_the_same_way, is_on_course, meets_cues }
+import ./envelope { Envelope, Wait }
+import ./express
+import ./falling { after_falling, past_any_stop, stays_on_course }
 import ./tangle { Spring }
 import ./turns { are_in, first_fair_wait, is_fair, plan_grows_fairly, plan_of, wait_for_turn }
 
@@ -34,7 +36,7 @@ fn first_due(envelopes: [Envelope]) -> Int? {
 
 // When the envelope would be back at the first gate from this spring, if it had no wait.
 spec fn soonest_back(envelope: Envelope, spring: Spring, batch: Batch) -> Int {
-  envelope.due + (if envelope.due < batch.express_from() { spring.up.ms } else { 3000 })
+  envelope.due + (if envelope.due < express.opens_at(batch) { spring.up.ms } else { 3000 })
 }
 
 // An envelope waits only after its first spring, and then until its first fair moment.
@@ -49,17 +51,20 @@ spec fn wait_due(envelope: Envelope, envelopes: [Envelope], batch: Batch) -> Wai
   0
 }
 
-fn wait_at_stop(envelope: Envelope, envelopes: [Envelope], batch: Batch) -> Wait {
-  proved require envelope.is_in(batch.tangle) and are_in(envelopes, batch)
-  claim result == wait_due(envelope, envelopes, batch)
-  claim if batch.tangle.stops[envelope.chute.to] is :spring(spring) and envelope.turn is none {
-    is_fair(soonest_back(envelope, spring, batch) + result, envelope.invitation, envelopes, batch)
+// Takes one of the envelopes past its stop, and gives it a turn if a spring throws it up.
+fn pass_stop(envelope: Envelope, envelopes: [Envelope], batch: Batch, is_held: Bool) -> Envelope {
+  proved require envelope.is_in(batch.tangle) and envelope.landed_in is none
+  proved require are_in(envelopes, batch)
+  claim result == past_any_stop(envelope, batch, is_held, wait_due(envelope, envelopes, batch))
+  claim if batch.tangle.stops[envelope.chute.to] is :spring(_) and envelope.turn is none {
+    result.turn is some(turn) and is_fair(turn.at, envelope.invitation, envelopes, batch)
   }
 
-  :spring(spring) = batch.tangle.stops[envelope.chute.to] else return 0
-  if envelope.has_looped() { return 0 }
-  way_up = envelope.way_up(spring, batch.express_from())
-  wait_for_turn(envelope.invitation, envelope.due + way_up.ms, envelopes, batch)
+  spring =
+    envelope.spring_to_throw_it(batch.tangle) else return envelope.past_stop(batch.tangle, is_held)
+  way_up = express.way_up(spring, envelope.due, batch)
+  wait = wait_for_turn(envelope.invitation, envelope.due + way_up.ms, envelopes, batch)
+  envelope.thrown_up(batch.tangle, way_up, wait)
 }
 
 spec fn stops_left(envelopes: [Envelope], batch: Batch) -> Int {
@@ -86,14 +91,7 @@ spec fn after_stop(index: Int, envelopes: [Envelope], batch: Batch, is_held: Boo
 
   wait = wait_due(envelopes[index], envelopes, batch)
   envelopes[..index]
-    + [
-      envelopes[index].past_stop(
-        batch.tangle,
-        is_held,
-        wait: wait,
-        express_from: batch.express_from(),
-      ),
-    ]
+    + [past_any_stop(envelopes[index], batch, is_held, wait)]
     + envelopes[index + 1..]
 }
 
@@ -109,14 +107,7 @@ pub spec fn after_running(
 
   // The others affect an envelope only by way of its wait.
   claim every index in 0..envelopes.size {
-    result[index] == after_falling(
-      envelopes[index],
-      batch.tangle,
-      is_held,
-      result[index].wait(),
-      batch.express_from(),
-      until,
-    )
+    result[index] == after_falling(envelopes[index], batch, is_held, result[index].wait(), until)
   }
 
   decreases stops_left(envelopes, batch)
@@ -145,13 +136,7 @@ pub fn run(start: [Envelope], batch: Batch, is_held: Bool, until: Int) -> List<E
     decreases stops_left(envelopes, batch)
 
     spec before = envelopes
-    wait = wait_at_stop(envelopes[index], envelopes, batch)
-    envelopes[index] = envelopes[index].past_stop(
-      batch.tangle,
-      is_held,
-      wait: wait,
-      express_from: batch.express_from(),
-    )
+    envelopes[index] = pass_stop(envelopes[index], envelopes, batch, is_held)
     prove envelopes == after_stop(index, before, batch, is_held)
     proof plan_grows_fairly(before, envelopes, index, batch)
   }
@@ -198,16 +183,7 @@ pub proof fn all_stay_on_course(
   claim every index, was in envelopes {
     if is_on_course(was, batch.tangle, cues) { is_on_course(after[index], batch.tangle, more_cues) }
   } by {
-    stays_on_course(
-      was,
-      batch.tangle,
-      cues,
-      is_held,
-      after[index].wait(),
-      batch.express_from(),
-      from,
-      until,
-    )
+    stays_on_course(was, batch, cues, is_held, after[index].wait(), from, until)
     goes_the_same_way(after[index], after[index], 0, batch.tangle, cues, more_cues)
   }
 }

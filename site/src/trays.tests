@@ -1,6 +1,6 @@
+import ./express { express_ms }
 import ./guests { Household }
 import ./scheduler { schedule }
-import ./tangle { express_ms }
 import ./weddings { Wedding }
 
 fn households_in(round: Round, tray: Int) -> List<Household> {

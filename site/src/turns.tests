@@ -1,3 +1,4 @@
+import ./express
 import ./guests { Household, Mailbox }
 import ./round { Round }
 import ./routes { arrivals_toward }
@@ -103,7 +104,7 @@ test "of two that reach springs in the same millisecond, the one posted first ha
 
 test "a late stray is back 3000 ms after its spring, and goes on at the ordinary speed" {
   round = played(schedule(:elopement, 0), [36_346])
-  expect round.batch.express_from() == 33_855 and turns_given(round) == [(:finch, 41_445)]
+  expect express.opens_at(round.batch) == 33_855 and turns_given(round) == [(:finch, 41_445)]
   expect landing(round, :finch) == (:sun, 47_701) and round.delivered_count() == 12
 }
 
@@ -129,13 +130,13 @@ test "an express overtakes an envelope that was thrown up earlier, which keeps i
 test "a stray that reaches its spring 7 ms before the service opens goes the slow way" {
   round = played(schedule(:royal, 24), [44_233])
   rossi = envelope_for(round, :rossi)
-  expect round.batch.express_from() == 46_095 and turns_given(round) == [(:rossi, 51_620)]
+  expect express.opens_at(round.batch) == 46_095 and turns_given(round) == [(:rossi, 51_620)]
   expect rossi.is_delivered() and rossi.due == 57_321
 }
 
 test "a stray that slips before the service opens goes by express if it reaches its spring after" {
   round = played(schedule(:village, 8), [40_277])
-  expect round.batch.express_from() == 42_341 and turns_given(round) == [(:endo, 45_355)]
+  expect express.opens_at(round.batch) == 42_341 and turns_given(round) == [(:endo, 45_355)]
   expect landing(round, :endo) == (:sun, 51_084)
 }
 
