@@ -23,7 +23,10 @@ test "a flip that helps one envelope can misdirect another" {
   expect round.is_over() and round.delivered_count() == 2
 }
 
-// The small tangle again, written straight from its picture and the lever's whole history.
+// The small tangle again, written straight from its picture and the lever's whole history. It
+// leaves out the tray, since none of the small batch ever waits. Its envelopes would come back at
+// 6000, 8000 and 9500, by express or not. That's after the perfect run, and their cues are the flip
+// time apart.
 fn landing_by_hand(posted_at: Int, flips: [Int]) -> Mailbox {
   for first_gate in [posted_at + 5000, posted_at + 10_000] {
     if not was_held(flips, first_gate) { return :heart }
@@ -49,5 +52,6 @@ test "any flips land the envelopes where the lever's history says" (pauses: List
   round.advance(round.now + 20_000)
   for envelope in round.envelopes {
     expect envelope.landed_in == landing_by_hand(envelope.invitation.posted_at, flips)
+    expect envelope.wait() == 0
   }
 }
