@@ -1,5 +1,5 @@
 #!/usr/bin/env -S python3 -B
-"""The mouse's main button holds the lever, whatever its other buttons are doing."""
+"""The mouse's left button holds the lever, whatever its other buttons are doing."""
 from itertools import permutations
 
 from support.chromium import BUTTON_BITS, open_game
@@ -26,7 +26,7 @@ with open_game() as tab:
                 for button in order:
                     toggle_and_check(tab, button)
 
-    # A button that went down somewhere else doesn't let the main one jam the lever.
+    # A button that went down somewhere else doesn't let the left one jam the lever.
     tab.hover("h1")
     tab.toggle("middle")
     tab.hover(".board")

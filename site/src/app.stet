@@ -5,8 +5,9 @@ import ./fingers { listen_to_fingers }
 import ./frames { EveryFrame, Frames }
 import ./game
 import ./help { Help }
-import ./lever { Holdable, Lever }
+import ./lever { Lever }
 import ./picker { Picker }
+import ./pointers { Holdable, TouchTarget }
 import ./round { Round }
 import ./seating { Seating }
 import ./shuffles { AnyShuffle, Shuffles }
@@ -18,13 +19,7 @@ import ./turnout { headline }
 claim never uses Round.advance except [game.catch_up]
 claim never uses Stopwatch.note_frame except [game.sort]
 
-claim never uses Round.set_lever except [
-  game.take_hold,
-  game.let_go,
-  game.load,
-  game.sort,
-  game.pause_when_away,
-]
+claim never uses Round.set_lever except [game.set_grip, game.load, game.sort, game.pause_when_away]
 
 with Frames = EveryFrame {}, Shuffles = AnyShuffle {}
 
@@ -43,8 +38,7 @@ view Page() {
     </header>
     <Picker/>
     if game.phase == :finished {
-      // As on the chutes, the handler keeps a touch at the edge from being moved to a wedding.
-      <div class="stage" on.mousedown={}><Seating sorted={game.current}/></div>
+      <TouchTarget class="stage"><Seating sorted={game.current}/></TouchTarget>
     } else {
       <PostRoom/>
     }
@@ -72,7 +66,7 @@ fn press_key(event: KeyEvent) {
   match event.key {
     " " => {
       event.prevent_default()
-      game.take_hold(:key(event.key), event.time_stamp)
+      game.set_grip(:key(event.key), true, event.time_stamp)
     }
     "Enter" if event.repeat => event.prevent_default()
     // A click on the chutes leaves no control with the focus.
@@ -87,5 +81,5 @@ fn press_key(event: KeyEvent) {
 
 fn release_key(event: KeyEvent) {
   if event.key == " " { event.prevent_default() }
-  game.let_go(:key(event.key), event.time_stamp)
+  game.set_grip(:key(event.key), false, event.time_stamp)
 }

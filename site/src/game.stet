@@ -82,23 +82,14 @@ spec fn has_caught_up(stamp: F64) -> Bool {
   any Round.advance(_, until) returned _ { Stopwatch.run_to(_, stamp) returned (until) }
 }
 
-pub fn take_hold(grip: Grip, stamp: F64) {
+// A key or a pointer takes hold of the lever, or lets it go.
+pub fn set_grip(grip: Grip, is_gripping: Bool, stamp: F64) {
   claim before Round.set_lever(_, _) {
     old @phase != :sorting or old @is_demo or has_caught_up(stamp)
   }
 
   catch_up(stamp)
-  @grips.add(grip)
-  follow_grips()
-}
-
-pub fn let_go(grip: Grip, stamp: F64) {
-  claim before Round.set_lever(_, _) {
-    old @phase != :sorting or old @is_demo or has_caught_up(stamp)
-  }
-
-  catch_up(stamp)
-  @grips.swap_remove(grip)
+  if is_gripping { @grips.add(grip) } else { @grips.swap_remove(grip) }
   follow_grips()
 }
 

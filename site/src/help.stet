@@ -1,5 +1,6 @@
 // How to play, and the settings.
 import icons { Icon }
+import ./pointers { leave_focus_alone }
 import ./saved
 
 pub view Help() {
@@ -32,8 +33,7 @@ pub view Help() {
         <span>"Once the incoming post runs out, strays loop by express."</span>
       </li>
     </ul>
-    // A click doesn't take the focus, so that Enter goes on pressing the main button.
-    <div class="settings" on.mousedown={event.prevent_default()}>
+    <div class="settings" on.mousedown={leave_focus_alone(event)}>
       <button aria-pressed={saved.shows_hints} on.click={saved.toggle_hints()}>
         <Icon name={if saved.shows_hints { icons.lightbulb } else { icons.lightbulb_off }}/>
         "Hints"
