@@ -53,7 +53,7 @@ view Page() {
 
 view PostRoom() {
   <Holdable surface={:chutes} class="stage pressable" class.running={game.is_running}>
-    <Board key={game.wedding} plan={game.wedding.layout()}/>
+    <Board key={game.wedding} layout={game.wedding.layout()}/>
     if game.phase == :sorting and game.is_demo { <p class="banner">"Watching a perfect run"</p> }
     if game.phase == :ready { <p class="banner">"Send each seal to its house"</p> }
     if game.phase == :paused { <p class="banner">"Paused"</p> }

@@ -7,6 +7,7 @@ import ./routes { is_bound_for_home }
 import ./samples { small_batch, small_cues, small_post, small_tangle }
 import ./scheduler { Shuffle, schedule, shuffle_count }
 import ./slips { envelope_for, landing, next_due, played, turns_given }
+import ./turns { find_plan }
 import ./weddings { Wedding }
 
 fn needs(round: Round) -> List<(Household, Bool)> {
@@ -301,7 +302,7 @@ test "after any slips, the hints are every cue of those on course, and each resc
     var needed = List<Cue>()
     tangle = copy round.batch.tangle
     while not round.is_over() {
-      plan = round.cues()
+      plan = find_plan(round.envelopes, round.batch)
       needed.retain(cue => cue.at <= round.now)
       var fair = List<(Household, Cue)>()
       on_course = round.envelopes.filter(one => leads_home(one, tangle, plan))

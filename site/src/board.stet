@@ -6,17 +6,17 @@ import ./machine { Chutes, Junctions }
 import ./mailboxes { MailboxFront }
 import ./post { Post }
 
-pub view Board(plan: Layout) {
+pub view Board(layout: Layout) {
   <svg class="board" viewBox="0 0 {width} {height}" role="img" aria-label="The mail chutes">
     <Room/>
-    <Chutes plan={plan} is_held={game.is_held} is_express_open={game.is_express_open}/>
-    <Junctions plan={plan} is_held={game.is_held}/>
-    <Post plan={plan}/>
-    <Hints plan={plan}/>
+    <Chutes layout={layout} is_held={game.is_held} is_express_open={game.is_express_open}/>
+    <Junctions layout={layout} is_held={game.is_held}/>
+    <Post layout={layout}/>
+    <Hints layout={layout}/>
     <PostBox/>
-    for index, stop in plan.tangle.stops key index {
+    for index, stop in layout.tangle.stops key index {
       if stop is :mailbox(mailbox) {
-        <MailboxFront mailbox={mailbox} at={plan.places[index]}/>
+        <MailboxFront mailbox={mailbox} at={layout.places[index]}/>
       }
     }
   </svg>

@@ -6,12 +6,12 @@ import ./saved
 
 // A ring closes on a gate as an envelope nears it. With hints on, the next two gates say what to
 // do.
-pub view Hints(plan: Layout) {
+pub view Hints(layout: Layout) {
   for rank, arrival in upcoming(game.current) key (arrival.household, arrival.gate) {
     distance = F64(arrival.cue.at - game.current.now) / F64(warning_ms)
     color = arrival.household.home.color
     advice = if arrival.cue.is_held { "hold" } else { "let go" }
-    <g class="arrival" transform="translate({plan.places[arrival.gate].svg()})">
+    <g class="arrival" transform="translate({layout.places[arrival.gate].svg()})">
       // A ring on a later gate would give the route away, even with hints off.
       if arrival.is_nearest {
         <circle

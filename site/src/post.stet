@@ -12,46 +12,46 @@ const shown_in_tray = 3
 // Waiting envelopes overlap, but not so far as to hide a seal.
 const tray_step = 54.0
 
-pub view Post(plan: Layout) {
+pub view Post(layout: Layout) {
   live now = game.current.now
-  live loops = plan.tangle.loops()
+  live loops = layout.tangle.loops()
 
   // The oldest is drawn last, so that it's on top.
   live moving = game.current.in_flight().reversed().filter(one => not is_waiting(one, @now))
 
   // An envelope that's going to wait slides in under the others, and any other passes over them.
-  for chute in @loops key chute.id { <Tray plan={plan} chute={chute}/> }
-  <Moving plan={plan} envelopes={@moving.filter(one => wait_left(one, @now) > 0)} now={@now}/>
-  for chute in @loops key chute.id { <Pile plan={plan} chute={chute}/> }
-  <Moving plan={plan} envelopes={@moving.filter(one => wait_left(one, @now) == 0)} now={@now}/>
+  for chute in @loops key chute.id { <Tray layout={layout} chute={chute}/> }
+  <Moving layout={layout} envelopes={@moving.filter(one => wait_left(one, @now) > 0)} now={@now}/>
+  for chute in @loops key chute.id { <Pile layout={layout} chute={chute}/> }
+  <Moving layout={layout} envelopes={@moving.filter(one => wait_left(one, @now) == 0)} now={@now}/>
 }
 
-fn position(plan: Layout, chute: Chute, ms: Int) -> Point {
-  plan.curves[chute.id].at(F64(ms) / F64(chute.ms))
+fn position(layout: Layout, chute: Chute, ms: Int) -> Point {
+  layout.curves[chute.id].at(F64(ms) / F64(chute.ms))
 }
 
 // The front of a tray is in the loop itself, and the rest reaches in from the wall.
-fn tray_spot(plan: Layout, chute: Chute, steps_back: F64) -> Point {
-  front = position(plan, chute, ms_before_tray(chute))
+fn tray_spot(layout: Layout, chute: Chute, steps_back: F64) -> Point {
+  front = position(layout, chute, ms_before_tray(chute))
   front + Point(if front.x < width / 2.0 { tray_step } else { -tray_step }, 0) * steps_back
 }
 
-view Tray(plan: Layout, chute: Chute) {
-  <g class="tray" transform="translate({tray_spot(plan, chute, 1.6).svg()})">
+view Tray(layout: Layout, chute: Chute) {
+  <g class="tray" transform="translate({tray_spot(layout, chute, 1.6).svg()})">
     <rect x="-119" y="-29" width="238" height="58" rx="8"/>
     <path d="M-119 16V21Q-119 29 -111 29H111Q119 29 119 21V16"/>
   </g>
 }
 
-view Pile(plan: Layout, chute: Chute) {
+view Pile(layout: Layout, chute: Chute) {
   live waiting = waiting_in(game.current, chute)
   live shown = @waiting[..min(@waiting.size, shown_in_tray)]
 
   <g class="pile" data-chute={chute.id}>
     for rank, envelope in reverse @shown key envelope.invitation.household {
-      <Letter envelope={envelope} at={tray_spot(plan, chute, F64(rank))} tilt={0.0}/>
+      <Letter envelope={envelope} at={tray_spot(layout, chute, F64(rank))} tilt={0.0}/>
     }
-    <g transform="translate({tray_spot(plan, chute, 3.2).svg()})">
+    <g transform="translate({tray_spot(layout, chute, 3.2).svg()})">
       if @waiting.size > shown_in_tray {
         <text class="others" y="11">"+{@waiting.size - shown_in_tray}"</text>
       } else {
@@ -61,11 +61,11 @@ view Pile(plan: Layout, chute: Chute) {
   </g>
 }
 
-view Moving(plan: Layout, envelopes: [Envelope], now: Int) {
+view Moving(layout: Layout, envelopes: [Envelope], now: Int) {
   for envelope in envelopes key envelope.invitation.household {
     <Letter
       envelope={envelope}
-      at={position(plan, envelope.chute, ms_traveled(envelope, now))}
+      at={position(layout, envelope.chute, ms_traveled(envelope, now))}
       tilt={(F64(now - envelope.invitation.posted_at) / 260.0).sin() * 13.0}
     />
   }

@@ -141,8 +141,8 @@ test "an express lies behind an envelope that leaves the tray before it" {
 // Finch's reaches the right spring at 38445.
 test "an express goes round its loop at an even speed" {
   set_time_limit(120s)
-  plan = Wedding.elopement.layout()
-  right_loop = plan.curves[plan.tangle.loops()[1].id]
+  layout = Wedding.elopement.layout()
+  right_loop = layout.curves[layout.tangle.loops()[1].id]
   tab = open_game()
   start_with_slips(tab, [36_346], until: 38_445)
   for tenth in 0..=30 {

@@ -6,7 +6,7 @@ import ./express
 import ./falling { after_falling }
 import ./guests { Mailbox }
 import ./traffic { after_running, all_stay_on_course, run }
-import ./turns { find_plan, plan_of, turn_leads_home }
+import ./turns { plan_of, turn_leads_home }
 
 pub type Round {
   pub readonly batch: Batch,
@@ -46,14 +46,9 @@ pub spec fn Round.is_perfect_so_far(self) -> Bool {
   every envelope in @envelopes { is_on_course(envelope, @batch.tangle, @batch.cues) }
 }
 
+// The batch's cues, which are those of the perfect run, and those of every turn that has been
+// given.
 pub spec fn Round.plan(self) -> [Cue] { plan_of(@envelopes, @batch) }
-
-// All the cues of the perfect run, and those of every turn that has been given.
-pub fn Round.cues(self) -> List<Cue> {
-  claim result == @plan()
-
-  find_plan(@envelopes, @batch)
-}
 
 // A flip doesn't turn back an envelope that has already reached its gate.
 pub fn Round.set_lever(edit self, is_held: Bool) {
@@ -161,10 +156,30 @@ pub fn Round.unposted_count(self) -> Int {
 pub fn Round.in_flight(self) -> List<Envelope> {
   claim result == @envelopes.filter(one => one.invitation.posted_at <= @now < one.due)
 
-  // Several are in flight until the last is posted.
+  // The rule is that several are in flight until the last is posted.
   claim if any one in @envelopes { one.invitation.posted_at > @now } { result.size >= 3 }
 
   @envelopes.filter(envelope => envelope.is_in_flight(@now))
+}
+
+// The claim above counts the envelopes that the page draws. This adds which ones make up the count:
+// three that were posted one after another, ahead of any that's still waiting to be.
+pub proof fn three_in_a_row_are_in_flight(round: Round, waiting: Int) {
+  require 0 <= waiting < round.envelopes.size
+  require round.envelopes[waiting].invitation.posted_at > round.now
+  claim any first in 0..=waiting - fewest_in_flight { are_in_flight_from(round, first) }
+  decreases waiting
+
+  if round.envelopes[waiting - 1].invitation.posted_at > round.now {
+    three_in_a_row_are_in_flight(round, waiting - 1)
+  } else {
+    prove are_in_flight_from(round, waiting - fewest_in_flight)
+  }
+}
+
+spec fn are_in_flight_from(round: Round, first: Int) -> Bool {
+  0 <= first <= round.envelopes.size - 3
+    and every index in first..first + 3 { round.envelopes[index].is_in_flight(round.now) }
 }
 
 pub fn Round.post_in(self, mailbox: Mailbox) -> List<Envelope> {
@@ -199,23 +214,4 @@ pub proof fn every_envelope_lands(round: Round) {
       envelope.landed_in is not none
     }
   }
-}
-
-// While any invitation is still to be posted, three in a row are in flight.
-pub proof fn several_are_in_flight(round: Round, waiting: Int) {
-  require 0 <= waiting < round.envelopes.size
-  require round.envelopes[waiting].invitation.posted_at > round.now
-  claim any first in 0..=waiting - fewest_in_flight { are_in_flight_from(round, first) }
-  decreases waiting
-
-  if round.envelopes[waiting - 1].invitation.posted_at > round.now {
-    several_are_in_flight(round, waiting - 1)
-  } else {
-    prove are_in_flight_from(round, waiting - fewest_in_flight)
-  }
-}
-
-spec fn are_in_flight_from(round: Round, first: Int) -> Bool {
-  0 <= first <= round.envelopes.size - 3
-    and every index in first..first + 3 { round.envelopes[index].is_in_flight(round.now) }
 }

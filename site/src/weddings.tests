@@ -11,9 +11,9 @@ test "no house has two mailboxes" {
 }
 
 test "every chute is drawn from its stop to the one that it leads to" {
-  plan = each(Wedding.all).layout()
-  expect plan.places[plan.tangle.feed.to] == first_gate
-  for index, stop in plan.tangle.stops {
+  layout = each(Wedding.all).layout()
+  expect layout.places[layout.tangle.feed.to] == first_gate
+  for index, stop in layout.tangle.stops {
     chutes = match stop {
       :gate(one) => [one.left, one.right]
       :spring(one) => [one.up, one.down]
@@ -21,17 +21,17 @@ test "every chute is drawn from its stop to the one that it leads to" {
     }
 
     for chute in chutes {
-      expect plan.curves[chute.id].at(0.0).svg() == plan.places[index].svg()
-      expect plan.curves[chute.id].at(1.0).svg() == plan.places[chute.to].svg()
+      expect layout.curves[chute.id].at(0.0).svg() == layout.places[index].svg()
+      expect layout.curves[chute.id].at(1.0).svg() == layout.places[chute.to].svg()
     }
   }
 }
 
 test "a gate's left chute sets off to the left, and its right one to the right" {
-  plan = each(Wedding.all).layout()
-  for index, stop in plan.tangle.stops {
+  layout = each(Wedding.all).layout()
+  for index, stop in layout.tangle.stops {
     :gate(one) = stop else continue
-    expect plan.curves[one.left.id].at(0.1).x < plan.places[index].x
-    expect plan.curves[one.right.id].at(0.1).x > plan.places[index].x
+    expect layout.curves[one.left.id].at(0.1).x < layout.places[index].x
+    expect layout.curves[one.right.id].at(0.1).x > layout.places[index].x
   }
 }
