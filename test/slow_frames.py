@@ -3,7 +3,7 @@
 from itertools import product
 
 from support.busy_tab import BusyTab
-from support.chromium import open_game
+from support.chromium import Button, open_game
 
 
 def space(tab, is_held):
@@ -80,7 +80,7 @@ with open_game(BusyTab) as tab:
         assert not joyce_goes_right(tab, clicked, hold_and_let_go), clicked
 
     # No place that can be clicked makes a key late.
-    buttons = [".lever", ".settings button", ".picker button", ".buttons :disabled"]
+    buttons = [Button(label) for label in ["Lever", "Hints", "The Elopement", "Start over"]]
     for clicked, is_held in product([".tally", ".help li", *buttons], [True, False]):
         moves = [(1000, space, not is_held), (1475, space, is_held)]
         assert joyce_goes_right(tab, clicked, moves) == is_held, (clicked, is_held)

@@ -1,6 +1,6 @@
 #!/usr/bin/env -S python3 -B
 """A flip, a delivery and a stray each start their own sound, unless Sound is off."""
-from support.chromium import open_game
+from support.chromium import Button, open_game
 
 CLACK, CHIME, HONK = "triangle", "sine", "sawtooth"
 
@@ -25,21 +25,21 @@ with open_game() as tab:
     tab.click(".lever")
     assert sounds_since_last_time(tab) == [CLACK, CLACK]
 
-    tab.click("[aria-label='The Royal Wedding']")
-    tab.click(".buttons button:last-child")  # Watch a perfect run.
+    tab.click(Button("The Royal Wedding"))
+    tab.click(Button("Watch a perfect run"))
     tab.wait_until(f"{count(0)} >= 2")
     sounds, delivered = tab.run(f"[started, {count(0)}]")
     assert sounds == [CHIME] * delivered, sounds
 
     # With the Royal Wedding's lever left alone, everything goes to the goat.
-    tab.click(".buttons button:last-child")  # My turn.
+    tab.click(Button("My turn"))
     sounds_since_last_time(tab)
-    tab.click("#main-button")
+    tab.click(Button("Start sorting"))
     tab.wait_until(f"{count(1)} >= 1")
     sounds, astray = tab.run(f"[started, {count(1)}]")
     assert sounds == [HONK] * astray, sounds
 
-    tab.click(".settings button:last-child")  # Sound.
+    tab.click(Button("Sound"))
     sounds_since_last_time(tab)
     tab.click(".lever")
     tab.wait_until(f"{count(1)} > {tab.run(count(1))}")

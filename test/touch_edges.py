@@ -3,19 +3,12 @@
 from itertools import product
 
 from support.busy_tab import BusyTab
-from support.chromium import open_game
-
-
-def start(tab, main_label):
-    tab.move_key("Escape", True)
-    tab.tap("[aria-label='The Elopement']")
-    while tab.text("#main-button") != main_label:
-        tab.tap("#main-button")
+from support.chromium import Button, open_game
 
 
 def check_touch(tab, point, radius):
     def on_show():
-        return tab.text(".desk h2"), tab.text(".buttons"), tab.run("JSON.stringify(localStorage)")
+        return tab.text(".desk h2"), tab.offered(), tab.run("JSON.stringify(localStorage)")
 
     before, where = on_show(), (tab.run("[innerWidth, innerHeight]"), point, radius)
     tab.finger_down(point, radius=radius)
@@ -33,22 +26,22 @@ def points_round(box):
 
 
 with open_game() as tab:
-    for size, main_label in product([(375, 553), (390, 664)], ["Pause", "Carry on"]):
+    for size, phase in product([(375, 553), (390, 664)], ["sorting", "paused"]):
         tab.resize(*size, is_phone=True)
-        start(tab, main_label)
+        tab.go_to(phase, by_touch=True)
         chutes = tab.box(".board")
         for below, radius in [(3, 10), (8, 20)]:
             check_touch(tab, (chutes["x"] + chutes["width"] / 2, chutes["y"] + below), radius)
 
-        if main_label == "Carry on":
-            tab.finger_down(tab.middle("[aria-label='The Garden Party']"), radius=20)
+        if phase == "paused":
+            tab.finger_down(tab.middle(Button("The Garden Party")), radius=20)
             tab.finger_up()
             assert tab.text(".desk h2") == "The Garden Party", size
 
-    for size, main_label in product([(375, 553), (390, 740), (844, 390)], ["Pause", "Carry on"]):
+    for size, phase in product([(375, 553), (390, 740), (844, 390)], ["sorting", "paused"]):
         tab.resize(*size, is_phone=True)
         for surface, radii in [(".board", [10, 25]), (".lever", [25])]:
-            start(tab, main_label)
+            tab.go_to(phase, by_touch=True)
             for point, radius in product(points_round(tab.box(surface)), radii):
                 check_touch(tab, point, radius)
 

@@ -1,5 +1,5 @@
 """A page that gets its frames from the script, and is busy in between."""
-from .chromium import Tab
+from .chromium import Button, Tab
 
 # A batch starts this far in the past, so that each input is handled well after it was made.
 LAG_MS = 2000
@@ -36,8 +36,8 @@ class BusyTab(Tab):
         self.wait_until(f"performance.now() > {LAG_MS}")
         self.started_at = self.run("performance.now()") - LAG_MS
         self.epoch_ms, self.now = self.run("performance.timeOrigin") + self.started_at, 0
-        self.click("[aria-label='The Elopement']")
-        self.click("#main-button")
+        self.click(Button("The Elopement"))
+        self.click(Button("Start sorting"))
         self.draw_until(0)
 
     def draw_until(self, until):

@@ -10,8 +10,32 @@ import tempfile
 import threading
 import time
 from contextlib import contextmanager
+from dataclasses import dataclass
 
 BUTTON_BITS = {"left": 1, "right": 2, "middle": 4}
+
+# The buttons that lead from a fresh batch to each phase, and those that the card then offers.
+PHASES = {
+    "ready": ([], ["Start sorting", "Watch a perfect run"]),
+    "sorting": (["Start sorting"], ["Pause", "Start over"]),
+    "paused": (["Start sorting", "Pause"], ["Carry on", "Start over"]),
+    "demo": (["Watch a perfect run"], ["Pause", "My turn"]),
+}
+
+
+@dataclass
+class Button:
+    """The button that has this label."""
+
+    label: str
+
+
+def element(target):
+    """A script that finds a target, which is a Button or a selector."""
+    if isinstance(target, Button):
+        is_it = f"one => (one.ariaLabel ?? one.textContent) == {target.label!r}"
+        return f"[...document.querySelectorAll('button')].find({is_it})"
+    return f"document.querySelector({target!r})"
 
 
 class Tab:
@@ -65,22 +89,41 @@ class Tab:
     def let_it_draw(self):
         self.run("new Promise(done => requestAnimationFrame(() => requestAnimationFrame(done)))")
 
+    def is_pressed(self, label):
+        return self.run(f"{element(Button(label))}.ariaPressed") == "true"
+
     def is_held(self):
-        return self.run("document.querySelector('.lever').ariaPressed") == "true"
+        return self.is_pressed("Lever")
 
     def text(self, selector):
-        return self.run(f"document.querySelector({selector!r})?.textContent")
+        return self.run(f"{element(selector)}?.textContent")
 
-    def box(self, selector):
-        return self.run(f"document.querySelector({selector!r}).getBoundingClientRect().toJSON()")
+    def offered(self):
+        """The labels of the card's main button and its other one."""
+        return self.run("[...document.querySelectorAll('.buttons button')].map(b => b.textContent)")
 
-    def middle(self, selector):
-        box = self.box(selector)
+    def box(self, target):
+        return self.run(f"{element(target)}.getBoundingClientRect().toJSON()")
+
+    def middle(self, target):
+        box = self.box(target)
         return (box["x"] + box["width"] / 2, box["y"] + box["height"] / 2)
 
+    def go_to(self, phase, by_touch=False):
+        """Goes to this phase of a fresh Elopement, with both settings on. Touches take longer."""
+        labels, offered = PHASES[phase]
+        self.move_key("Escape", True)
+        settings_off = [label for label in ["Hints", "Sound"] if not self.is_pressed(label)]
+        for button in map(Button, [*settings_off, "The Elopement", *labels]):
+            if by_touch:
+                self.tap(button)
+            else:
+                self.run(f"{element(button)}.click()")
+        assert self.offered() == offered, phase
+
     def hover(self, target):
-        """The target is a selector, or a point in the window."""
-        self.pointer = self.middle(target) if isinstance(target, str) else target
+        """This target may also be a point in the window."""
+        self.pointer = target if isinstance(target, tuple) else self.middle(target)
         self.send_mouse("mouseMoved", min(self.buttons_down, default="none"))
 
     def click(self, target):
@@ -116,8 +159,8 @@ class Tab:
     def send_touch(self, kind, fingers):
         self.send("Input.dispatchTouchEvent", type=kind, touchPoints=list(fingers))
 
-    def tap(self, selector, finger=1):
-        self.finger_down(self.middle(selector), finger)
+    def tap(self, target, finger=1):
+        self.finger_down(self.middle(target), finger)
         self.finger_up(finger)
 
     def move_key(self, key, is_down):
