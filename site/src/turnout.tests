@@ -1,5 +1,6 @@
+import ./arrivals { upcoming }
 import ./samples { small_batch }
-import ./scheduler { schedule }
+import ./scheduler { schedule, shuffle_count }
 
 test "a place goes to whoever got its invitation" {
   var round = Round(small_batch())
@@ -51,4 +52,21 @@ test "one animal among the guests gets a line of its own" {
   round.set_lever(is_held)
   round.advance(round.now + 30_000)
   expect verdict(round) == line
+}
+
+// README.md's first batch, which has to hold whichever shuffle the reader gets.
+test "any Elopement seats everyone in about 40 seconds by the hints, or only geese within a minute" {
+  set_time_limit(120s)
+  for shuffle in 0..shuffle_count {
+    var guided = Round(schedule(:elopement, shuffle)), left_alone = copy guided
+    while guided.now < 43_000 {
+      if upcoming(guided).first() is some(hint) { guided.set_lever(hint.cue.is_held) }
+      guided.advance(guided.now + 200)
+    }
+
+    expect headline(guided) == "12 of 12 households came" and may_move_on(guided, :elopement)
+    left_alone.advance(58_000)
+    expect headline(left_alone) == "0 of 12 households came"
+      and left_alone.post_in(:goose).size == 12
+  }
 }
