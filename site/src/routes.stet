@@ -26,7 +26,8 @@ pub fn houses(tangle: Tangle) -> List<Mailbox> {
 // Whether an envelope for this house can get from the stop to the goal without a loop.
 fn leads_to(goal: Goal, home: Mailbox, stop: Int, tangle: Tangle) -> Bool {
   match tangle.stops[stop] {
-    :gate(gate) => lever_toward(goal, home, gate, tangle) is not none
+    :gate(gate) =>
+      leads_to(goal, home, gate.left.to, tangle) or leads_to(goal, home, gate.right.to, tangle)
     :spring(_) => goal == :spring
     :mailbox(mailbox) => goal == :home and mailbox == home
   }
