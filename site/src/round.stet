@@ -156,24 +156,31 @@ pub fn Round.unposted_count(self) -> Int {
 pub fn Round.in_flight(self) -> List<Envelope> {
   claim result == @envelopes.filter(one => one.invitation.posted_at <= @now < one.due)
 
-  // The rule is that several are in flight until the last is posted.
-  claim if any one in @envelopes { one.invitation.posted_at > @now } { result.size >= 3 }
+  // Several are in flight until the last is posted.
+  claim if any one in @envelopes { one.invitation.posted_at > @now } { result.size >= 3 } by {
+    if @envelopes.find_where(one => one.invitation.posted_at > @now) is some(waiting) {
+      three_in_a_row_are_in_flight(self, waiting)
+    }
+  }
 
   @envelopes.filter(envelope => envelope.is_in_flight(@now))
 }
 
-// The claim above counts the envelopes that the page draws. This adds which ones make up the count:
-// three that were posted one after another, ahead of any that's still waiting to be.
-pub proof fn three_in_a_row_are_in_flight(round: Round, waiting: Int) {
+// This is the step that proves the rule above. It finds the three that make up the count, which
+// were posted one after another, ahead of the one that's waiting.
+proof fn three_in_a_row_are_in_flight(round: Round, waiting: Int) {
   require 0 <= waiting < round.envelopes.size
   require round.envelopes[waiting].invitation.posted_at > round.now
   claim any first in 0..=waiting - fewest_in_flight { are_in_flight_from(round, first) }
+  claim round.envelopes.count(one => one.is_in_flight(round.now)) >= 3
   decreases waiting
 
   if round.envelopes[waiting - 1].invitation.posted_at > round.now {
     three_in_a_row_are_in_flight(round, waiting - 1)
   } else {
     prove are_in_flight_from(round, waiting - fewest_in_flight)
+    prove round.envelopes[waiting - 3..waiting].count(one => one.is_in_flight(round.now)) == 3
+    prove round.envelopes[..waiting].count(one => one.is_in_flight(round.now)) >= 3
   }
 }
 
