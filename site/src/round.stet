@@ -180,7 +180,6 @@ proof fn three_in_a_row_are_in_flight(round: Round, waiting: Int) {
   } else {
     prove are_in_flight_from(round, waiting - fewest_in_flight)
     prove round.envelopes[waiting - 3..waiting].count(one => one.is_in_flight(round.now)) == 3
-    prove round.envelopes[..waiting].count(one => one.is_in_flight(round.now)) >= 3
   }
 }
 

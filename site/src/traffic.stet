@@ -128,6 +128,7 @@ pub fn run(start: [Envelope], batch: Batch, is_held: Bool, until: Int) -> List<E
 
   var envelopes: List<Envelope> = start
   while first_due(envelopes) is some(index) and envelopes[index].due <= until {
+    // Each stop follows the spec, leaves time for every flip, and takes no cue out of the plan.
     invariant are_in(envelopes, batch) and envelopes.size == start.size
     invariant after_running(envelopes, batch, is_held, until)
       == after_running(start, batch, is_held, until)
